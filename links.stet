@@ -1,0 +1,83 @@
+// The values that a table is made of: identifiers, the links between them, and chains of links.
+
+// One system's name for a thing. Both parts are compared exactly as they're written.
+pub data Identifier { system: Text, value: Text }
+
+pub Identifier is Ordered
+
+pub Identifier is Shown {
+  fn text(self) -> Text { "{@system}:{@value}" }
+}
+
+pub fn Identifier.new(take system: Text, take value: Text) -> Identifier {
+  Identifier { system, value }
+}
+
+// A source's word that two identifiers name the same thing. A link has no direction, so its ends
+// are kept in sorted order, and it's equal to the link that names them the other way around.
+pub type Link {
+  pub readonly first: Identifier,
+  pub readonly second: Identifier,
+  pub readonly source: Text,
+}
+
+pub Link is Shown {
+  fn text(self) -> Text { "{@first} = {@second} ({@source})" }
+}
+
+pub fn Link.new(take one: Identifier, take other: Identifier, take source: Text) -> Link {
+  claim result.connects(old one, old other) and result.source == old source
+
+  if other < one {
+    Link { first: other, second: one, source }
+  } else {
+    Link { first: one, second: other, source }
+  }
+}
+
+pub spec fn Link.connects(self, one: Identifier, other: Identifier) -> Bool {
+  (@first == one and @second == other) or (@first == other and @second == one)
+}
+
+pub spec fn Link.touches(self, identifier: Identifier) -> Bool {
+  @first == identifier or @second == identifier
+}
+
+internal fn Link.other_end(self, end: Identifier) -> read Identifier {
+  claim if @touches(end) { @connects(end, result) }
+
+  if @first == end { @second } else { @first }
+}
+
+// A way from one identifier to another. Each link connects the identifier at its own position to
+// the next one.
+pub type Chain { pub readonly identifiers: List<Identifier>, pub readonly links: List<Link> }
+  claim @identifiers.size == @links.size + 1
+  claim every at, link in @links { link.connects(@identifiers[at], @identifiers[at + 1]) }
+
+pub Chain is Shown {
+  fn text(self) -> Text {
+    var text = "{@start()}"
+    for at, link in @links { text.add(" -[{link.source}]- {@identifiers[at + 1]}") }
+    text
+  }
+}
+
+internal fn Chain.starting_at(take start: Identifier) -> Chain {
+  Chain { identifiers: [start], links: [] }
+}
+
+pub fn Chain.start(self) -> read Identifier { @identifiers[0] }
+
+pub fn Chain.end(self) -> read Identifier { @identifiers[@links.size] }
+
+// Makes the chain one link longer.
+internal fn Chain.follow(edit self, take link: Link) {
+  proved require link.touches(@end())
+  claim @start() == (old self).start() and (old link).connects((old self).end(), @end())
+  claim @links == old @links + [old link]
+
+  next = copy link.other_end(@end())
+  @identifiers.push(next)
+  @links.push(link)
+}
