@@ -1,0 +1,142 @@
+// A set of links that remembers the order they were added in, and finds them by their ends.
+
+import ./links { Identifier, Link }
+
+// A link gets the next number when it's added, so a smaller number means an older link.
+type Serial = Int
+
+pub type LinkSet {
+  serials: Map<Link, Serial>,
+  by_serial: Map<Serial, Link>,
+  by_end: Map<Identifier, Set<Serial>>,
+  next_serial: Serial,
+}
+  claim every link, serial in @serials { @by_serial.get(serial) == link }
+  claim every serial, link in @by_serial { @serials.get(link) == serial and serial < @next_serial }
+  claim every end: Identifier, serial: Serial {
+    is_listed(@by_end, end, serial) == (@by_serial.get(serial) is some(link) and link.touches(end))
+  }
+
+pub fn LinkSet.new() -> LinkSet {
+  claim every link: Link { not result.has(link) }
+
+  LinkSet { serials: Map(), by_serial: Map(), by_end: Map(), next_serial: 0 }
+}
+
+pub fn LinkSet.has(self, link: Link) -> Bool { @serials.has(link) }
+
+// Adds a link as the newest. One that's already here keeps its place.
+pub fn LinkSet.add(edit self, link: Link) {
+  claim every other: Link { @has(other) == (other == link or (old self).has(other)) }
+  claim keeps_order(old self, self)
+  claim if not (old self).has(link) {
+    every other: Link {
+      if (old self).has(other) { @is_older(other, link) }
+    }
+  }
+
+  if @has(link) { return }
+  serial = @next_serial
+  @next_serial += 1
+  @serials[link] = serial
+  @by_serial[serial] = link
+  list(edit @by_end, link.first, serial)
+  list(edit @by_end, link.second, serial)
+}
+
+pub fn LinkSet.remove(edit self, link: Link) {
+  claim every other: Link { @has(other) == (other != link and (old self).has(other)) }
+  claim keeps_order(old self, self)
+
+  serial = @serials.swap_remove(link) else return
+  @by_serial.swap_remove(serial)
+  unlist(edit @by_end, link.first, serial)
+  unlist(edit @by_end, link.second, serial)
+}
+
+fn list(edit by_end: Map<Identifier, Set<Serial>>, end: Identifier, serial: Serial) {
+  claim every each_end: Identifier, each_serial: Serial {
+    is_listed(by_end, each_end, each_serial)
+      == (is_listed(old by_end, each_end, each_serial)
+        or (each_end == end and each_serial == serial))
+  }
+
+  by_end.get_or_insert(end, Set()).add(serial)
+}
+
+fn unlist(edit by_end: Map<Identifier, Set<Serial>>, end: Identifier, serial: Serial) {
+  claim every each_end: Identifier, each_serial: Serial {
+    is_listed(by_end, each_end, each_serial)
+      == (is_listed(old by_end, each_end, each_serial)
+        and not (each_end == end and each_serial == serial))
+  }
+
+  edit serials = by_end.get(end) else return
+  serials.swap_remove(serial)
+  if serials.is_empty() { by_end.swap_remove(end) }
+}
+
+// Returns every link, oldest first.
+pub fn LinkSet.all(self) -> List<Link> {
+  claim every link: Link { result.has(link) == @has(link) }
+  claim @is_oldest_first(result)
+
+  @oldest_first(Set.of(@by_serial.keys()))
+}
+
+// Returns the links that have an end among these identifiers, oldest first.
+pub fn LinkSet.touching(self, ends: [Identifier]) -> List<Link> {
+  claim every link: Link {
+    result.has(link) == (@has(link) and (ends.has(link.first) or ends.has(link.second)))
+  }
+
+  claim @is_oldest_first(result)
+
+  var found = Set<Serial>()
+  for at, end in ends {
+    invariant every serial: Serial {
+      found.has(serial)
+        == (@by_serial.get(serial) is some(link)
+          and (ends[..at].has(link.first) or ends[..at].has(link.second)))
+    }
+
+    if @by_end.get(end) is some(serials) { found.add_all(serials) }
+  }
+
+  @oldest_first(found)
+}
+
+fn LinkSet.oldest_first(self, serials: Set<Serial>) -> List<Link> {
+  proved require every serial in serials { @by_serial.has(serial) }
+  claim every link: Link {
+    result.has(link) == (@serials.get(link) is some(serial) and serials.has(serial))
+  }
+
+  claim @is_oldest_first(result)
+
+  serials.keys().sorted().map(serial => @by_serial[serial])
+}
+
+// Whether both links are here, and `one` was added before `other`.
+pub spec fn LinkSet.is_older(self, one: Link, other: Link) -> Bool {
+  @serials.get(one) is some(earlier) and @serials.get(other) is some(later) and earlier < later
+}
+
+pub spec fn LinkSet.is_oldest_first(self, links: [Link]) -> Bool {
+  every later in 0..links.size {
+    every earlier in 0..later { @is_older(links[earlier], links[later]) }
+  }
+}
+
+// Whether the links that are in both sets are in the same order in each.
+pub spec fn keeps_order(before: LinkSet, after: LinkSet) -> Bool {
+  every one: Link, other: Link {
+    if before.is_older(one, other) and after.has(one) and after.has(other) {
+      after.is_older(one, other)
+    }
+  }
+}
+
+spec fn is_listed(by_end: Map<Identifier, Set<Serial>>, end: Identifier, serial: Serial) -> Bool {
+  by_end.get(end) is some(serials) and serials.has(serial)
+}
