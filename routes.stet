@@ -82,6 +82,12 @@ pub fn Routes.chain_from(self, start: Identifier) -> Chain {
   chain
 }
 
+pub spec fn Routes.reached(self) -> SpecSet<Identifier> {
+  claim every identifier: Identifier { result.has(identifier) == @reaches(identifier) }
+
+  SpecSet.of(@hops.keys()).with_key(@goal)
+}
+
 pub spec fn Routes.uses(self, link: Link) -> Bool {
   any _, hop in @hops { hop.link == link }
 }

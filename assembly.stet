@@ -1,0 +1,93 @@
+// The accepted links, and the rows that they make.
+
+import ./link_set { LinkSet }
+import ./links { Chain, Identifier, Link }
+import ./partition { Partition, is_joined }
+import ./routes { Routes }
+
+// Together, the two claims say that identifiers share a row exactly when links connect them.
+pub type Assembly { pub readonly links: LinkSet, pub readonly partition: Partition }
+  claim every link: Link {
+    if @links.has(link) { @partition.is_together(link.first, link.second) }
+  }
+  claim is_held_together(@partition, @links)
+
+pub fn Assembly.new() -> Assembly {
+  claim every link: Link { not result.links.has(link) }
+
+  Assembly { links: LinkSet.new(), partition: Partition.new() }
+}
+
+pub fn Assembly.blocks(self, link: Link) -> Bool {
+  claim result == @partition.would_clash(link.first, link.second)
+
+  not @partition.clashes(link.first, link.second).is_empty()
+}
+
+pub fn Assembly.add(edit self, link: Link) {
+  proved require not @partition.would_clash(link.first, link.second)
+  claim every other: Link {
+    @links.has(other) == (other == link or (old @links).has(other))
+  }
+
+  claim is_joined(old @partition, @partition, link.first, link.second)
+
+  @links.add(link)
+  @partition.join(link.first, link.second)
+  proof join_holds_together(old @partition, old @links, @partition, @links, link)
+}
+
+// Returns the routes to an identifier from the rest of its row.
+pub fn Assembly.routes_to(self, goal: Identifier) -> Routes {
+  claim result.goal == goal and result.uses_only(@links)
+  claim every start: Identifier {
+    if @partition.is_together(goal, start) { result.reaches(start) }
+  }
+
+  routes = Routes.find(@links, goal)
+  spec side = routes.reached()
+  prove every start: Identifier {
+    if @partition.is_together(goal, start) { side.has(start) }
+  }
+
+  routes
+}
+
+// Whether the links connect each row: however a row is cut in two, one of them crosses the cut.
+spec fn is_held_together(partition: Partition, links: LinkSet) -> Bool {
+  every side: SpecSet<Identifier>, inside: Identifier, outside: Identifier {
+    if partition.is_together(inside, outside) and side.has(inside) and not side.has(outside) {
+      is_crossed(partition, links, inside, side)
+    }
+  }
+}
+
+// Whether a link in the row of `member` has just one of its ends in `side`.
+spec fn is_crossed(
+  partition: Partition,
+  links: LinkSet,
+  member: Identifier,
+  side: SpecSet<Identifier>,
+) -> Bool {
+  any link: Link {
+    links.has(link)
+      and partition.is_together(member, link.first)
+      and side.has(link.first) != side.has(link.second)
+  }
+}
+
+proof fn join_holds_together(
+  before: Partition,
+  old_links: LinkSet,
+  after: Partition,
+  links: LinkSet,
+  link: Link,
+) {
+  require is_held_together(before, old_links), is_joined(before, after, link.first, link.second)
+  require links.has(link),
+    every other: Link {
+      if old_links.has(other) { links.has(other) }
+    }
+
+  claim is_held_together(after, links)
+}
