@@ -81,3 +81,21 @@ internal fn Chain.follow(edit self, take link: Link) {
   @identifiers.push(next)
   @links.push(link)
 }
+
+// Continues along a chain that has the same end as this one, back to that chain's start.
+internal fn Chain.follow_backward(edit self, other: Chain) {
+  proved require @end() == other.end()
+  claim @start() == (old self).start() and @end() == other.start()
+  claim every link: Link {
+    @links.has(link) == ((old @links).has(link) or other.links.has(link))
+  }
+
+  for at, next in reverse other.links {
+    invariant @start() == (old self).start() and @end() == other.identifiers[at]
+    invariant every link: Link {
+      @links.has(link) == ((old @links).has(link) or other.links[at..].has(link))
+    }
+
+    @follow(next)
+  }
+}
