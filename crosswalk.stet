@@ -1,9 +1,124 @@
 // A table that links each thing's identifiers across many systems, with at most one per system.
+//
+// Assert links between pairs of identifiers, and the table joins them into rows. A link that would
+// put two identifiers of one system in a row is held aside, with an explanation.
 
 pub module
 
+import ./assembly { Assembly }
+import ./link_set { LinkSet, keeps_order }
 import ./links
+import ./partition { is_joined }
+import ./refusals
 
 pub type Identifier = links.Identifier
 pub type Link = links.Link
 pub type Chain = links.Chain
+pub type Clash = refusals.Clash
+pub type Refusal = refusals.Refusal
+
+pub type Outcome = accepted | held(Refusal)
+
+pub type Crosswalk { accepted: Assembly, held: LinkSet }
+  // A link is held only for as long as something blocks it.
+  claim every link: Link {
+    if @held.has(link) { @accepted.partition.would_clash(link.first, link.second) }
+  }
+
+pub fn Crosswalk.new() -> Crosswalk {
+  claim every link: Link { not result.is_accepted(link) and not result.is_held(link) }
+
+  Crosswalk { accepted: Assembly.new(), held: LinkSet.new() }
+}
+
+// Accepts a link, and joins the rows of its ends, or else holds it. Asserting a link that the table
+// already has changes nothing, and says how that link stands now.
+pub fn Crosswalk.assert_link(edit self, link: Link) -> Outcome {
+  spec before = old @accepted
+  spec is_blocked = before.partition.would_clash(link.first, link.second)
+
+  claim (result is :held(_)) == is_blocked
+  claim if result is :held(refusal) {
+    refusal.explains(link, @accepted) and identical(@accepted, before)
+  } else {
+    is_joined(before.partition, @accepted.partition, link.first, link.second)
+  }
+
+  claim every other: Link {
+    @is_accepted(other) == ((old self).is_accepted(other) or (other == link and not is_blocked))
+      and @is_held(other) == ((old self).is_held(other) or (other == link and is_blocked))
+  }
+
+  // A newly held link goes to the back of the queue.
+  claim keeps_order(old @held, @held)
+  claim if is_blocked and not (old self).is_held(link) {
+    every other: Link {
+      if (old self).is_held(other) { @held.is_older(other, link) }
+    }
+  }
+
+  if Refusal.of(link, @accepted) is some(refusal) {
+    @held.add(link)
+    return :held(refusal)
+  }
+
+  @accepted.add(link)
+  :accepted
+}
+
+// Returns what another system calls the same thing, or none if no accepted links say. In its own
+// system, an identifier always translates to itself.
+pub fn Crosswalk.translate(self, identifier: Identifier, system: Str) -> Identifier? {
+  claim every other: Identifier {
+    (result == other) == (other.system == system and @share_a_row(identifier, other))
+  }
+
+  @accepted.partition.counterpart(identifier, system)
+}
+
+// Returns a shortest chain of accepted links from an identifier to its translation.
+pub fn Crosswalk.explain_translation(self, identifier: Identifier, system: Str) -> Chain? {
+  claim (result is none) == (@translate(identifier, system) is none)
+  claim if result is some(chain) {
+    chain.start() == identifier
+      and @translate(identifier, system) == chain.end()
+      and every link in chain.links { @is_accepted(link) }
+  }
+
+  translation = try @translate(identifier, system)
+  @accepted.routes_to(translation).chain_from(identifier)
+}
+
+// Says what blocks a link now, or returns none if it would be accepted. The link needn't have been
+// asserted, so this is also a way to try one out.
+pub fn Crosswalk.refusal(self, link: Link) -> Refusal? {
+  claim if @is_held(link) { result is not none }
+  claim if @is_accepted(link) { result is none }
+  claim (result is not none) == @accepted.partition.would_clash(link.first, link.second)
+  claim if result is some(refusal) { refusal.explains(link, @accepted) }
+
+  Refusal.of(link, @accepted)
+}
+
+pub fn Crosswalk.share_a_row(self, one: Identifier, other: Identifier) -> Bool {
+  @accepted.partition.is_together(one, other)
+}
+
+pub fn Crosswalk.is_accepted(self, link: Link) -> Bool { @accepted.links.has(link) }
+
+pub fn Crosswalk.is_held(self, link: Link) -> Bool { @held.has(link) }
+
+// Returns the accepted links, in the order they were accepted.
+pub fn Crosswalk.accepted_links(self) -> List<Link> {
+  claim every link: Link { result.has(link) == @is_accepted(link) }
+
+  @accepted.links.all()
+}
+
+// Returns the held links, oldest first.
+pub fn Crosswalk.held_links(self) -> List<Link> {
+  claim every link: Link { result.has(link) == @is_held(link) }
+  claim @held.is_oldest_first(result)
+
+  @held.all()
+}
