@@ -37,6 +37,31 @@ pub fn Assembly.add(edit self, link: Link) {
   proof join_holds_together(old @partition, old @links, @partition, @links, link)
 }
 
+// Removes a link, and rebuilds its row from the links that remain, which may leave it in two parts.
+pub fn Assembly.remove(edit self, link: Link) {
+  claim every other: Link {
+    @links.has(other) == (other != link and (old @links).has(other))
+  }
+
+  claim only_splits(old @partition, @partition, link.first)
+
+  members = @partition.members(link.first)
+  @links.remove(link)
+  @partition.dissolve(link.first)
+  spec links_after = @links
+  remaining = @links.touching(members)
+  for at, kept in remaining {
+    invariant identical(@links, links_after)
+    invariant only_splits(old @partition, @partition, link.first)
+    invariant is_held_together(@partition, @links)
+    invariant every done in remaining[..at] { @partition.is_together(done.first, done.second) }
+
+    spec before = @partition
+    @partition.join(kept.first, kept.second)
+    proof join_holds_together(before, @links, @partition, @links, kept)
+  }
+}
+
 // Returns the routes to an identifier from the rest of its row.
 pub fn Assembly.routes_to(self, goal: Identifier) -> Routes {
   claim result.goal == goal and result.uses_only(@links)
@@ -51,6 +76,17 @@ pub fn Assembly.routes_to(self, goal: Identifier) -> Routes {
   }
 
   routes
+}
+
+// Whether `after` is `before`, except that the row of `member` may have come apart.
+pub spec fn only_splits(before: Partition, after: Partition, member: Identifier) -> Bool {
+  every one: Identifier, other: Identifier {
+    if before.is_together(member, one) {
+      before.is_together(one, other) or not after.is_together(one, other)
+    } else {
+      after.is_together(one, other) == before.is_together(one, other)
+    }
+  }
 }
 
 // Whether the links connect each row: however a row is cut in two, one of them crosses the cut.

@@ -1,7 +1,8 @@
 // A table that links each thing's identifiers across many systems, with at most one per system.
 //
 // Assert links between pairs of identifiers, and the table joins them into rows. A link that would
-// put two identifiers of one system in a row is held aside, with an explanation.
+// put two identifiers of one system in a row is held aside, with an explanation, until a link that
+// blocks it is withdrawn.
 
 pub module
 
@@ -18,6 +19,13 @@ pub type Clash = refusals.Clash
 pub type Refusal = refusals.Refusal
 
 pub type Outcome = accepted | held(Refusal)
+
+// The table has neither accepted this link nor held it.
+pub data UnknownLink { link: Link }
+
+pub UnknownLink is Shown {
+  fn text(self) -> Text { "can't withdraw {@link}, which isn't in the table" }
+}
 
 pub type Crosswalk { accepted: Assembly, held: LinkSet }
   // A link is held only for as long as something blocks it.
@@ -64,6 +72,88 @@ pub fn Crosswalk.assert_link(edit self, link: Link) -> Outcome {
 
   @accepted.add(link)
   :accepted
+}
+
+// Takes a link out of the table, whether it was accepted or held. The held links that it blocked
+// are tried again, oldest first. Returns those that are now accepted, in that order.
+pub fn Crosswalk.withdraw(edit self, link: Link) -> List<Link> fails UnknownLink {
+  spec before = old self
+
+  claim fails == not (before.is_accepted(link) or before.is_held(link))
+  claim if fails { identical(self, before) }
+
+  // The links that are returned move from held to accepted, and no others move or are lost.
+  claim if succeeds {
+    every other: Link {
+      @is_accepted(other) == ((before.is_accepted(other) and other != link) or result.has(other))
+        and @is_held(other) == (before.is_held(other) and other != link and not result.has(other))
+    }
+  }
+
+  claim if succeeds {
+    every released in result { before.is_held(released) and released != link }
+  }
+
+  claim if succeeds { before.held.is_oldest_first(result) }
+  claim keeps_order(before.held, @held)
+
+  // No link stays held because a younger one was let in ahead of it.
+  claim every waiting: Link {
+    if @is_held(waiting) { before.is_blocked_by_seniors(waiting, @accepted) }
+  }
+
+  if @is_held(link) {
+    @held.remove(link)
+    return []
+  }
+
+  if not @is_accepted(link) { fail UnknownLink { link } }
+
+  // Only this link's row can come apart, so a held link with no end in it is still blocked.
+  candidates = @held.touching(@accepted.partition.members(link.first))
+  @accepted.remove(link)
+  prove every waiting: Link {
+    if @held.has(waiting) and not candidates.has(waiting) {
+      @accepted.partition.would_clash(waiting.first, waiting.second)
+    }
+  }
+
+  var released = List<Link>()
+  for at, candidate in candidates {
+    invariant every other: Link {
+      @accepted.links.has(other)
+          == ((before.is_accepted(other) and other != link) or released.has(other))
+        and @held.has(other) == (before.is_held(other) and not released.has(other))
+    }
+
+    invariant every other in released { candidates[..at].has(other) }
+    invariant before.held.is_oldest_first(released) and keeps_order(before.held, @held)
+    invariant every waiting: Link {
+      if @held.has(waiting) and not candidates[at..].has(waiting) {
+        @accepted.partition.would_clash(waiting.first, waiting.second)
+          and before.is_blocked_by_seniors(waiting, @accepted)
+      }
+    }
+
+    if @accepted.blocks(candidate) { continue }
+    @held.remove(candidate)
+    @accepted.add(candidate)
+    released.push(candidate)
+  }
+
+  released
+}
+
+// Whether some of the links that are accepted `now` are enough to block a held link, though each of
+// them was either accepted in this table already, or held here for longer.
+spec fn Crosswalk.is_blocked_by_seniors(self, waiting: Link, now: Assembly) -> Bool {
+  any seniors: Assembly {
+    seniors.partition.would_clash(waiting.first, waiting.second) and every link: Link {
+      if seniors.links.has(link) {
+        now.links.has(link) and (@is_accepted(link) or @held.is_older(link, waiting))
+      }
+    }
+  }
 }
 
 // Returns what another system calls the same thing, or none if no accepted links say. In its own
