@@ -11,10 +11,12 @@ import ./link_set { LinkSet, keeps_order }
 import ./links
 import ./partition { is_joined }
 import ./refusals
+import ./rows
 
 pub type Identifier = links.Identifier
 pub type Link = links.Link
 pub type Chain = links.Chain
+pub type Row = rows.Row
 pub type Clash = refusals.Clash
 pub type Refusal = refusals.Refusal
 
@@ -189,6 +191,40 @@ pub fn Crosswalk.refusal(self, link: Link) -> Refusal? {
 
   Refusal.of(link, @accepted)
 }
+
+// Returns an identifier's row. One that's linked to no other is in a row by itself.
+pub fn Crosswalk.row(self, identifier: Identifier) -> Row {
+  claim every other: Identifier {
+    result.identifiers.has(other) == @share_a_row(identifier, other)
+  }
+
+  Row.of(identifier, @accepted.partition)
+}
+
+// Returns the rows of two or more identifiers, sorted by their first.
+pub fn Crosswalk.rows(self) -> List<Row> {
+  // No identifier is in two rows.
+  claim every at, one in result {
+    every other_at, other in result {
+      at == other_at
+        or every identifier in one.identifiers { not other.identifiers.has(identifier) }
+    }
+  }
+
+  claim every one: Identifier, other: Identifier {
+    if one != other {
+      @share_a_row(one, other)
+        == any row in result { row.identifiers.has(one) and row.identifiers.has(other) }
+    }
+  }
+
+  var listed = @accepted.partition.representatives().map(identifier => @row(identifier))
+  listed.sort_by(row => row.identifiers[..])
+  listed
+}
+
+// Returns the table's columns, which are the systems that appear in `rows`, sorted.
+pub fn Crosswalk.systems(self) -> List<Text> { @accepted.partition.systems().keys().sorted() }
 
 pub fn Crosswalk.share_a_row(self, one: Identifier, other: Identifier) -> Bool {
   @accepted.partition.is_together(one, other)

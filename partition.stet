@@ -55,6 +55,36 @@ pub fn Partition.members(self, identifier: Identifier) -> List<Identifier> {
   @cells[row].values()
 }
 
+// Returns one identifier from each row that has more than one, in no particular order.
+pub fn Partition.representatives(self) -> List<Identifier> {
+  claim every later in 0..result.size {
+    every earlier in 0..later { not @is_together(result[earlier], result[later]) }
+  }
+
+  claim every one: Identifier, other: Identifier {
+    if one != other and @is_together(one, other) {
+      any chosen in result { @is_together(chosen, one) }
+    }
+  }
+
+  // Only `join` stores a row, so each has at least two cells.
+  var chosen = List<Identifier>()
+  for at in 0..@cells.size {
+    invariant chosen.size == at
+    invariant every done, identifier in chosen { @row_of.get(identifier) == @cells.key_at(done) }
+
+    chosen.push(@cells.value_at(at).value_at(0))
+  }
+
+  chosen
+}
+
+pub fn Partition.systems(self) -> Set<Text> {
+  var systems = Set<Text>()
+  for identifier, _ in @row_of { systems.add(identifier.system) }
+  systems
+}
+
 // Returns the pairs that keep the rows of `one` and `other` from being joined, sorted by system.
 pub fn Partition.clashes(
   self,
