@@ -1,0 +1,158 @@
+// Compares the table with a slow one that's written from the spec's words. The model keeps nothing
+// but two lists of links, and retries every held link after every withdrawal.
+
+import crosswalk { Chain, Crosswalk, Identifier, Link, Refusal }
+import random
+import ./helpers { table_of }
+
+type Model { accepted: List<Link> = [], held: List<Link> = [] }
+
+// Returns how many links it takes to get from `start` to each identifier that's connected to it.
+fn distances(links: [Link], start: Identifier) -> Map<Identifier, Int> {
+  var found = Map.of_pairs([(start, 0)]), distance = 0
+  while found.any((_, so_far) => so_far == distance) {
+    for link in links {
+      for (from, to) in [(link.first, link.second), (link.second, link.first)] {
+        if found.get(from) == distance and not found.has(to) { found[to] = distance + 1 }
+      }
+    }
+
+    distance += 1
+  }
+
+  found
+}
+
+fn Model.row(self, identifier: Identifier) -> List<Identifier> {
+  distances(@accepted, identifier).keys().sorted()
+}
+
+// Returns the identifiers that would share both a row and a system if the link were accepted.
+fn Model.clashing(self, link: Link) -> List<Identifier> {
+  row = distances(@accepted + [link], link.first).keys().sorted()
+  row.filter(one => row.count(other => other.system == one.system) > 1)
+}
+
+fn Model.assert_link(edit self, link: Link) {
+  if @accepted.has(link) or @held.has(link) { return }
+  if @clashing(link).is_empty() { @accepted.push(link) } else { @held.push(link) }
+}
+
+fn Model.withdraw(edit self, link: Link) -> List<Link> {
+  @accepted.retain(other => other != link)
+  waiting = replace(edit @held, []).filter(other => other != link)
+  for other in waiting { @assert_link(other) }
+  waiting.filter(other => @accepted.has(other))
+}
+
+fn expect_chain(chain: Chain, start: Identifier, end: Identifier, links: [Link]) {
+  expect chain.identifiers.first() == start and chain.identifiers.last() == end
+  expect chain.links.size == distances(links, start)[end]
+  for at, link in chain.links {
+    expect links.has(link) and chain.identifiers[at..at + 2].sorted() == [link.first, link.second]
+  }
+}
+
+fn expect_refusal(refusal: Refusal, link: Link, model: Model) {
+  expect refusal.link == link and refusal.clashes.map(clash => clash.first.system).is_sorted()
+  named = refusal.clashes.flat_map(clash => [clash.first, clash.second])
+  expect named.sorted() == model.clashing(link)
+  for clash in refusal.clashes {
+    expect clash.first.system == clash.second.system
+    expect_chain(clash.chain, clash.first, clash.second, model.accepted + [link])
+  }
+}
+
+// Compares all that a caller can read.
+fn expect_same(table: Crosswalk, model: Model) {
+  expect table.accepted_links() == model.accepted and table.held_links() == model.held
+  for link in model.held {
+    expect_refusal(table.refusal(link) else panic("a held link has a refusal"), link, model)
+  }
+
+  var rows = Set<List<Identifier>>(), systems = Set<Text>()
+  for system in 0..system_count {
+    for value in 0..value_count {
+      start = identifier(system, value)
+      row = model.row(start)
+      expect table.row(start).identifiers == row
+      if row.size > 1 {
+        rows.add(row)
+        systems.add(start.system)
+      }
+
+      expect_translations(table, model, start, row)
+    }
+  }
+
+  expect table.rows().map(row => row.identifiers) == rows.keys().sorted()
+  expect table.systems() == systems.keys().sorted()
+}
+
+fn expect_translations(table: Crosswalk, model: Model, start: Identifier, row: [Identifier]) {
+  for number in 0..system_count {
+    system = "s{number}"
+    if row.first_where(other => other.system == system) is some(end) {
+      expect table.translate(start, system) == end
+      chain = table.explain_translation(start, system) else panic("a translation has a chain")
+      expect_chain(chain, start, end, model.accepted)
+    } else {
+      expect table.translate(start, system) is none
+      expect table.explain_translation(start, system) is none
+    }
+  }
+}
+
+// There are so few identifiers that links often meet.
+const system_count = 5
+const value_count = 3
+
+fn identifier(system: Int, value: Int) -> Identifier { Identifier("s{system}", "{value}") }
+
+fn numbered(number: u8) -> Identifier {
+  identifier(Int(number) % system_count, Int(number) / system_count % value_count)
+}
+
+// A withdrawal's number picks one of the links in the table.
+type Step = assert_link(u8, u8, Bool) | withdraw(u8)
+
+fn run(steps: [Step]) {
+  var table = Crosswalk.new(), model = Model {}
+  for step in steps {
+    match step {
+      :assert_link(one, other, is_audit) => {
+        link = Link(numbered(one), numbered(other), if is_audit { "audit" } else { "feed" })
+        model.assert_link(link)
+        match table.assert_link(link) {
+          :accepted => expect model.accepted.has(link)
+          :held(refusal) => expect_refusal(refusal, link, model)
+        }
+      }
+      :withdraw(pick) => {
+        links = model.accepted + model.held
+        if links.is_empty() { continue }
+        link = links[Int(pick) % links.size]
+        expect table.withdraw(link) == model.withdraw(link)
+      }
+    }
+
+    expect_same(table, model)
+  }
+
+  // This is how README.md says to save and restore a table.
+  expect_same(table_of(table.accepted_links() + table.held_links()), model)
+}
+
+test "the table agrees with the model" (steps: List<Step>) {
+  set_time_limit(120s)
+  run(steps)
+}
+
+// Generated lists are short, so these runs reach fuller rows and longer queues.
+test "the table agrees with the model over long runs" {
+  var rng = random.new(each(0..10))
+  run(List.filled_by(150, _ => {
+    if rng.below(5) < 2 { return Step.withdraw(u8(rng.below(256))) }
+    Step.assert_link(u8(rng.below(256)), u8(rng.below(256)), rng.below(2) == 0)
+  }))
+}
