@@ -9,6 +9,17 @@ pub Identifier is Shown {
   fn text(self) -> Text { "{@system}:{@value}" }
 }
 
+// Formats write the two parts, and not the text, which is ambiguous if a part has a colon.
+pub data WrittenIdentifier { system: Text, value: Text }
+
+pub Identifier is StandIn {
+  fn stand_in(self) -> WrittenIdentifier { WrittenIdentifier { system: @system, value: @value } }
+
+  fn from_stand_in(take written: WrittenIdentifier) -> Identifier? {
+    Identifier(written.system, written.value)
+  }
+}
+
 pub fn Identifier.new(take system: Text, take value: Text) -> Identifier {
   Identifier { system, value }
 }
@@ -23,6 +34,19 @@ pub type Link {
 
 pub Link is Shown {
   fn text(self) -> Text { "{@first} = {@second} ({@source})" }
+}
+
+// How a link is written in JSON or any other format. Its ends may be read in either order.
+pub data WrittenLink { first: Identifier, second: Identifier, source: Text }
+
+pub Link is StandIn {
+  fn stand_in(self) -> WrittenLink {
+    WrittenLink { first: @first, second: @second, source: @source }
+  }
+
+  fn from_stand_in(take written: WrittenLink) -> Link? {
+    Link(written.first, written.second, written.source)
+  }
 }
 
 pub fn Link.new(take one: Identifier, take other: Identifier, take source: Text) -> Link {
