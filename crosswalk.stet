@@ -6,6 +6,8 @@
 
 pub module
 
+must only panic explicitly
+
 import ./assembly { Assembly }
 import ./link_set { LinkSet, keeps_order }
 import ./links

@@ -21,7 +21,7 @@ pub type Partition {
     }
   }
 
-  claim every row, _ in @cells { row < @next_row }
+  claim every row, cells in @cells { row < @next_row and cells.size > 0 }
 
 pub fn Partition.new() -> Partition {
   claim every one: Identifier, other: Identifier {
@@ -155,6 +155,8 @@ fn add_cells(edit cells: Map<Text, Identifier>, added: Map<Text, Identifier>) {
   claim every system: Text {
     cells.get(system) == if added.has(system) { added.get(system) } else { (old cells).get(system) }
   }
+
+  claim cells.size >= old cells.size
 
   for system, identifier in added { cells[system] = identifier }
 }

@@ -14,6 +14,8 @@ pub type Routes { pub readonly goal: Identifier, hops: Map<Identifier, Hop> }
       and distance(@goal, @hops, hop.link.other_end(identifier)) == hop.distance - 1
   }
 
+  claim every _, hop in @hops { hop.distance <= @hops.size }
+
 // Searches breadth first. It tries older links first, so that the same links in the same order
 // always give the same routes.
 pub fn Routes.find(links: LinkSet, goal: Identifier) -> Routes {
@@ -48,7 +50,7 @@ fn Routes.visit(edit self, links: LinkSet, here: Identifier) {
   nearby = links.touching([here])
   for at, link in nearby {
     invariant @extends(old self) and @uses_only(links)
-    invariant distance(@goal, @hops, here) == so_far
+    invariant distance(@goal, @hops, here) == so_far and so_far <= @hops.size
     invariant every done in nearby[..at] { @reaches(done.first) and @reaches(done.second) }
 
     neighbor = link.other_end(here)
