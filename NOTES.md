@@ -17,3 +17,11 @@
    links that connect them.
 5. A link that I asserted is either accepted or held until I withdraw it.
 6. No link stays held once nothing blocks it, and held links are retried oldest first.
+
+## Other rules
+- An identifier that no accepted link joins to another is in a row by itself, which `rows()` leaves
+  out. In its own system any identifier translates to itself, by a chain with no links.
+- A link from an identifier to itself is accepted, and changes no row.
+- A held link that's withdrawn and asserted again goes to the back of the queue.
+- Where chains tie for shortest, the search tries links in the order they were accepted.
+- A system, a value or a source may be any text, even an empty one.
