@@ -48,7 +48,7 @@ demo/main.stet is a longer program, which prints the table too.
 | `accepted_links()`, `held_links()` | List the links, in the order they were accepted or held. |
 | `is_accepted(link)`, `is_held(link)` | Say how one link stands. |
 
-A `Refusal` has the `link`, and `clashes` with one `Clash` for each system. A `Clash` has the two
+A `Refusal` has the `link`, and in `clashes` a `Clash` for each system that has one. A `Clash` has the two
 identifiers, `first` and `second`, and the `chain` that connects them through the refused link. A
 `Chain` has `identifiers`, and the `links` between them.
 
