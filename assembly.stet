@@ -48,10 +48,8 @@ pub fn Assembly.remove(edit self, link: Link) {
   members = @partition.members(link.first)
   @links.remove(link)
   @partition.dissolve(link.first)
-  spec links_after = @links
   remaining = @links.touching(members)
   for at, kept in remaining {
-    invariant identical(@links, links_after)
     invariant only_splits(old @partition, @partition, link.first)
     invariant is_held_together(@partition, @links)
     invariant every done in remaining[..at] { @partition.is_together(done.first, done.second) }

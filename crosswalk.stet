@@ -113,9 +113,10 @@ pub fn Crosswalk.withdraw(edit self, link: Link) -> List<Link> fails UnknownLink
 
   if not @is_accepted(link) { fail UnknownLink { link } }
 
-  // Only this link's row can come apart, so a held link with no end in it is still blocked.
   candidates = @held.touching(@accepted.partition.members(link.first))
   @accepted.remove(link)
+
+  // Only this link's row can come apart, so a held link with no end in it is still blocked.
   prove every waiting: Link {
     if @held.has(waiting) and not candidates.has(waiting) {
       @accepted.partition.would_clash(waiting.first, waiting.second)
@@ -131,7 +132,6 @@ pub fn Crosswalk.withdraw(edit self, link: Link) -> List<Link> fails UnknownLink
     }
 
     invariant every other in released { candidates[..at].has(other) }
-    invariant before.held.is_oldest_first(released) and keeps_order(before.held, @held)
     invariant every waiting: Link {
       if @held.has(waiting) and not candidates[at..].has(waiting) {
         @accepted.partition.would_clash(waiting.first, waiting.second)

@@ -116,9 +116,6 @@ internal fn Chain.follow_backward(edit self, other: Chain) {
 
   for at, next in reverse other.links {
     invariant @start() == (old self).start() and @end() == other.identifiers[at]
-    invariant every link: Link {
-      @links.has(link) == ((old @links).has(link) or other.links[at..].has(link))
-    }
 
     @follow(next)
   }

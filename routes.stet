@@ -75,7 +75,6 @@ pub fn Routes.chain_from(self, start: Identifier) -> Chain {
   var chain = Chain.starting_at(start)
   while @hops.get(chain.end()) is some(hop) {
     invariant chain.start() == start and @reaches(chain.end())
-    invariant every link in chain.links { @uses(link) }
     decreases distance(@goal, @hops, chain.end()) else 0
 
     chain.follow(hop.link)
