@@ -139,7 +139,12 @@ pub fn Crosswalk.withdraw(edit self, link: Link) -> List<Link> fails UnknownLink
       }
     }
 
-    if @accepted.blocks(candidate) { continue }
+    if @accepted.blocks(candidate) {
+      // The links that are accepted so far are all senior to it.
+      proof seniors_block(before, candidate, @accepted)
+      continue
+    }
+
     @held.remove(candidate)
     @accepted.add(candidate)
     released.push(candidate)
@@ -158,6 +163,15 @@ spec fn Crosswalk.is_blocked_by_seniors(self, waiting: Link, now: Assembly) -> B
       }
     }
   }
+}
+
+proof fn seniors_block(before: Crosswalk, waiting: Link, now: Assembly) {
+  require now.partition.would_clash(waiting.first, waiting.second)
+  require every link: Link {
+    if now.links.has(link) { before.is_accepted(link) or before.held.is_older(link, waiting) }
+  }
+
+  claim before.is_blocked_by_seniors(waiting, now)
 }
 
 // Returns what another system calls the same thing, or none if no accepted links say. In its own

@@ -21,6 +21,8 @@ pub Identifier is StandIn {
 }
 
 pub fn Identifier.new(take system: Text, take value: Text) -> Identifier {
+  claim result.system == old system and result.value == old value
+
   Identifier { system, value }
 }
 
@@ -31,6 +33,7 @@ pub type Link {
   pub readonly second: Identifier,
   pub readonly source: Text,
 }
+  claim not (@second < @first)
 
 pub Link is Shown {
   fn text(self) -> Text { "{@first} = {@second} ({@source})" }

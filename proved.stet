@@ -33,3 +33,27 @@ pub proof fn an_accepted_link_translates(table: Crosswalk, link: Link) {
     table.translate(link.first, link.second.system) == link.second and not table.is_held(link)
   }
 }
+
+// Nothing is trimmed, folded or run together, so only the same parts give the same identifier.
+pub proof fn identifiers_are_compared_exactly(
+  system: Text,
+  value: Text,
+  other_system: Text,
+  other_value: Text,
+) {
+  claim (Identifier(system, value) == Identifier(other_system, other_value))
+    == (system == other_system and value == other_value)
+}
+
+pub proof fn a_link_has_no_direction(one: Identifier, other: Identifier, source: Text) {
+  claim Link(one, other, source) == Link(other, one, source)
+}
+
+pub proof fn each_source_has_its_own_link(
+  one: Identifier,
+  other: Identifier,
+  source: Text,
+  other_source: Text,
+) {
+  claim (Link(one, other, source) == Link(one, other, other_source)) == (source == other_source)
+}

@@ -53,3 +53,15 @@ test "identifiers are compared exactly, part by part" {
   expect table.translate(Identifier("a:b", "c"), "") == Identifier("", "")
   expect table.translate(each(Identifier("a", "b:c"), Identifier("a:b", "C")), "") is none
 }
+
+test "a system, a value or a source that's spelled another way is another one" {
+  spelling = each(" ab", "ab ", "ab\n", "AB", "Ab", "a b", "0ab")
+  known = Identifier("ab", "ab")
+  table = table_of([Link(known, id("shop:S1"), "ab")])
+  expect table.translate(known, "shop") == id("shop:S1")
+  expect table.translate(Identifier(spelling, "ab"), "shop") is none
+  expect table.translate(Identifier("ab", spelling), "shop") is none
+  expect table.translate(id("shop:S1"), spelling) is none
+  expect table.row(known).get(spelling) is none
+  expect not table.is_accepted(Link(known, id("shop:S1"), spelling))
+}
