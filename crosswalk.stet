@@ -168,7 +168,9 @@ spec fn Crosswalk.is_blocked_by_seniors(self, waiting: Link, now: Assembly) -> B
 proof fn seniors_block(before: Crosswalk, waiting: Link, now: Assembly) {
   require now.partition.would_clash(waiting.first, waiting.second)
   require every link: Link {
-    if now.links.has(link) { before.is_accepted(link) or before.held.is_older(link, waiting) }
+    if now.links.has(link) {
+      before.is_accepted(link) or before.held.is_older(link, waiting)
+    }
   }
 
   claim before.is_blocked_by_seniors(waiting, now)

@@ -13,9 +13,15 @@ pub Identifier is Shown {
 pub data WrittenIdentifier { system: Text, value: Text }
 
 pub Identifier is StandIn {
-  fn stand_in(self) -> WrittenIdentifier { WrittenIdentifier { system: @system, value: @value } }
+  fn stand_in(self) -> WrittenIdentifier {
+    claim result.system == @system and result.value == @value
+
+    WrittenIdentifier { system: @system, value: @value }
+  }
 
   fn from_stand_in(take written: WrittenIdentifier) -> Identifier? {
+    claim result == Identifier { system: old written.system, value: old written.value }
+
     Identifier(written.system, written.value)
   }
 }
@@ -44,10 +50,16 @@ pub data WrittenLink { first: Identifier, second: Identifier, source: Text }
 
 pub Link is StandIn {
   fn stand_in(self) -> WrittenLink {
+    claim result.first == @first and result.second == @second and result.source == @source
+
     WrittenLink { first: @first, second: @second, source: @source }
   }
 
   fn from_stand_in(take written: WrittenLink) -> Link? {
+    claim result is some(link)
+      and link.connects(old written.first, old written.second)
+      and link.source == old written.source
+
     Link(written.first, written.second, written.source)
   }
 }

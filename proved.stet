@@ -57,3 +57,9 @@ pub proof fn each_source_has_its_own_link(
 ) {
   claim (Link(one, other, source) == Link(one, other, other_source)) == (source == other_source)
 }
+
+// A format writes a value's stand-in, and makes the value from that again when it's read.
+pub proof fn what_is_saved_reads_back(identifier: Identifier, link: Link) {
+  claim Identifier.from_stand_in(identifier.stand_in()) == identifier
+  claim Link.from_stand_in(link.stand_in()) == link
+}

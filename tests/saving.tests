@@ -1,18 +1,49 @@
-import crosswalk { Link }
+import bytes { Bytes }
+import crosswalk { Identifier, Link }
 import json { Json }
 import ./helpers { link, table_of }
 
 data Saved { links: List<Link> }
-Saved is Json
+Saved is Json, Bytes
 
 test "a table is restored from its links, with its queue in order" {
-  table = table_of([link("a:1", "b:1"), link("a:1", "b:3"), link("a:1", "b:2"), link("a:1", "c:1")])
+  table = table_of([
+    link("a:1", "b:1"),
+    link("a:1", "b:3", "invoice"),
+    link("a:1", "b:2"),
+    link("a:1", "c:1"),
+    link("a:1", "b:1", "audit"),
+  ])
+
   text = json.encode(Saved { links: table.accepted_links() + table.held_links() })
   restored = table_of(json.decode<Saved>(text).links)
   expect restored.rows() == table.rows() and restored.held_links() == table.held_links()
+  expect restored.accepted_links() == table.accepted_links()
 }
 
-test "a link's ends are read in either order" {
-  text = `{"links":[{"first":{"system":"b","value":"1"},"second":{"system":"a","value":"1"},"source":"feed"}]}`
-  expect json.decode<Saved>(text).links == [link("a:1", "b:1")]
+test "any links read back as they were written" (saved: Saved) {
+  expect json.decode<Saved>(json.encode(saved)) == saved
+  expect bytes.try_decode<Saved>(bytes.encode(saved)) == saved
+}
+
+// A round trip would miss a change to both the writer and the reader, which would strand old files.
+test "every part of a link is saved exactly as it's spelled" {
+  saved = Saved {
+    links: [Link(Identifier("Shop: EU", " Kä-07 "), Identifier("", "\"W\"\n"), " Price List ")],
+  }
+
+  text = `{"links":[{"first":{"system":"","value":"\"W\"\n"},`
+    + `"second":{"system":"Shop: EU","value":" Kä-07 "},"source":" Price List "}]}`
+  expect json.encode(saved) == text
+  expect json.decode<Saved>(text) == saved
+}
+
+test "a link that lacks a part isn't read" {
+  text = each(
+    `{"links":[{"first":{"system":"a","value":"1"},"second":{"system":"b","value":"1"}}]}`,
+    `{"links":[{"first":{"system":"a","value":"1"},"second":{"system":"b"},"source":"feed"}]}`,
+    `{"links":[{"first":{"system":"a","value":"1"},"source":"feed"}]}`,
+  )
+
+  expect json.try_decode<Saved>(text) is none
 }
