@@ -84,6 +84,7 @@ pub fn Crosswalk.withdraw(edit self, link: Link) -> List<Link> fails UnknownLink
   spec before = old self
 
   claim fails == not (before.is_accepted(link) or before.is_held(link))
+  claim if fails UnknownLink(unknown) { unknown.link == link }
   claim if fails { identical(self, before) }
 
   // The links that are returned move from held to accepted, and no others move or are lost.

@@ -1,0 +1,34 @@
+// The printed forms, as a caller sees them. The parts have capitals and spaces, which have to be
+// printed as they are.
+
+import crosswalk { Crosswalk, UnknownLink }
+import ./helpers { id, link, table_of }
+
+test "an unknown link is named in the failure, and in its text" {
+  unknown = link("Warehouse:W 1", "Shop:Kettle", "Price List")
+  var table = Crosswalk.new()
+  _ = table.withdraw(unknown) catch failure {
+    expect failure == UnknownLink { link: unknown }
+    expect "{failure}"
+      == "can't withdraw Shop:Kettle = Warehouse:W 1 (Price List), which isn't in the table"
+    return
+  }
+
+  panic("the link was never asserted")
+}
+
+test "rows, chains and refusals are printed with each part as it was given" {
+  table = table_of([link("Warehouse:W 1", "Shop: Kettle ", "Price List")])
+  bin = id("Warehouse:W 1")
+  expect "{table.row(bin)}" == "Shop: Kettle , Warehouse:W 1"
+
+  chain = table.explain_translation(bin, "Shop") else panic("it translates")
+  expect "{chain}" == "Warehouse:W 1 -[Price List]- Shop: Kettle "
+
+  refusal = table.refusal(link("Warehouse:W 1", "Shop:Pot", " Audit")) else panic("it's blocked")
+  expect "{refusal}".lines() == [
+    "refused Shop:Pot = Warehouse:W 1 ( Audit)",
+    "  Shop:Pot clashes with Shop: Kettle : "
+      + "Shop:Pot -[ Audit]- Warehouse:W 1 -[Price List]- Shop: Kettle ",
+  ]
+}
