@@ -7,6 +7,7 @@
 pub module
 
 must only panic explicitly
+must terminate
 
 import ./assembly { Assembly }
 import ./link_set { LinkSet, keeps_order }

@@ -117,6 +117,15 @@ fn LinkSet.oldest_first(self, serials: Set<Serial>) -> List<Link> {
   serials.keys().sorted().map(serial => @by_serial[serial])
 }
 
+// The identifiers that the links touch.
+pub spec fn LinkSet.ends(self) -> [Identifier] {
+  claim every link: Link {
+    if @has(link) { result.has(link.first) and result.has(link.second) }
+  }
+
+  @by_end.keys()
+}
+
 // Whether both links are here, and `one` was added before `other`.
 pub spec fn LinkSet.is_older(self, one: Link, other: Link) -> Bool {
   @serials.get(one) is some(earlier) and @serials.get(other) is some(later) and earlier < later

@@ -32,13 +32,23 @@ pub fn Routes.find(links: LinkSet, goal: Identifier) -> Routes {
     invariant routes.goal == goal and routes.uses_only(links)
     invariant 0 <= visited <= routes.hops.size and routes.has_visited(links, goal)
     invariant every at in 0..visited { routes.has_visited(links, routes.hops.key_at(at)) }
+    decreases links.ends().size - visited
 
+    proof routes_fit(routes, links)
     next = copy routes.hops.key_at(visited)
     routes.visit(links, next)
     visited += 1
   }
 
   routes
+}
+
+// Each hop starts at a different end of the links, so the search runs out of identifiers to visit.
+proof fn routes_fit(routes: Routes, links: LinkSet) {
+  require routes.uses_only(links)
+  claim routes.hops.size <= links.ends().size
+
+  pigeonhole(routes.hops.keys(), identifier => identifier, links.ends())
 }
 
 // Gives a route to each neighbor of `here` that doesn't have one yet.
