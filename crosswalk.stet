@@ -10,6 +10,7 @@ must only panic explicitly
 must terminate
 
 import ./assembly { Assembly }
+import ./counters { next_number }
 import ./link_set { LinkSet, keeps_order }
 import ./links
 import ./partition { is_joined }
@@ -50,6 +51,7 @@ pub fn Crosswalk.assert_link(edit self, link: Link) -> Outcome {
   spec before = old @accepted
   spec is_blocked = before.partition.would_clash(link.first, link.second)
 
+  claim never panics except [next_number]
   claim (result is :held(_)) == is_blocked
   claim if result is :held(refusal) {
     refusal.explains(link, @accepted) and identical(@accepted, before)
@@ -84,6 +86,7 @@ pub fn Crosswalk.assert_link(edit self, link: Link) -> Outcome {
 pub fn Crosswalk.withdraw(edit self, link: Link) -> List<Link> fails UnknownLink {
   spec before = old self
 
+  claim never panics except [next_number]
   claim fails == not (before.is_accepted(link) or before.is_held(link))
   claim if fails UnknownLink(unknown) { unknown.link == link }
   claim if fails { identical(self, before) }
@@ -181,6 +184,7 @@ proof fn seniors_block(before: Crosswalk, waiting: Link, now: Assembly) {
 // Returns what another system calls the same thing, or none if no accepted links say. In its own
 // system, an identifier always translates to itself.
 pub fn Crosswalk.translate(self, identifier: Identifier, system: Str) -> Identifier? {
+  claim never panics
   claim every other: Identifier {
     (result == other) == (other.system == system and @share_a_row(identifier, other))
   }
@@ -190,6 +194,7 @@ pub fn Crosswalk.translate(self, identifier: Identifier, system: Str) -> Identif
 
 // Returns a shortest chain of accepted links from an identifier to its translation.
 pub fn Crosswalk.explain_translation(self, identifier: Identifier, system: Str) -> Chain? {
+  claim never panics
   claim (result is none) == (@translate(identifier, system) is none)
   claim if result is some(chain) {
     chain.start() == identifier
@@ -204,6 +209,7 @@ pub fn Crosswalk.explain_translation(self, identifier: Identifier, system: Str) 
 // Says what blocks a link now, or returns none if it would be accepted. The link needn't have been
 // asserted, so this is also a way to try one out.
 pub fn Crosswalk.refusal(self, link: Link) -> Refusal? {
+  claim never panics
   claim if @is_held(link) { result is not none }
   claim if @is_accepted(link) { result is none }
   claim (result is not none) == @accepted.partition.would_clash(link.first, link.second)
@@ -214,6 +220,7 @@ pub fn Crosswalk.refusal(self, link: Link) -> Refusal? {
 
 // Returns an identifier's row. One that's linked to no other is in a row by itself.
 pub fn Crosswalk.row(self, identifier: Identifier) -> Row {
+  claim never panics
   claim every other: Identifier {
     result.identifiers.has(other) == @share_a_row(identifier, other)
   }
@@ -223,6 +230,8 @@ pub fn Crosswalk.row(self, identifier: Identifier) -> Row {
 
 // Returns the rows of two or more identifiers, sorted by their first.
 pub fn Crosswalk.rows(self) -> List<Row> {
+  claim never panics
+
   // No identifier is in two rows.
   claim every at, one in result {
     every other_at, other in result {
@@ -244,7 +253,11 @@ pub fn Crosswalk.rows(self) -> List<Row> {
 }
 
 // Returns the table's columns, which are the systems that appear in `rows`, sorted.
-pub fn Crosswalk.systems(self) -> List<Text> { @accepted.partition.systems().keys().sorted() }
+pub fn Crosswalk.systems(self) -> List<Text> {
+  claim never panics
+
+  @accepted.partition.systems().keys().sorted()
+}
 
 pub fn Crosswalk.share_a_row(self, one: Identifier, other: Identifier) -> Bool {
   @accepted.partition.is_together(one, other)
@@ -256,6 +269,7 @@ pub fn Crosswalk.is_held(self, link: Link) -> Bool { @held.has(link) }
 
 // Returns the accepted links, in the order they were accepted.
 pub fn Crosswalk.accepted_links(self) -> List<Link> {
+  claim never panics
   claim every link: Link { result.has(link) == @is_accepted(link) }
 
   @accepted.links.all()
@@ -263,6 +277,7 @@ pub fn Crosswalk.accepted_links(self) -> List<Link> {
 
 // Returns the held links, oldest first.
 pub fn Crosswalk.held_links(self) -> List<Link> {
+  claim never panics
   claim every link: Link { result.has(link) == @is_held(link) }
   claim @held.is_oldest_first(result)
 

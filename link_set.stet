@@ -1,5 +1,6 @@
 // A set of links that remembers the order they were added in, and finds them by their ends.
 
+import ./counters { next_number }
 import ./links { Identifier, Link }
 
 // A link gets the next number when it's added, so a smaller number means an older link.
@@ -37,7 +38,7 @@ pub fn LinkSet.add(edit self, link: Link) {
 
   if @has(link) { return }
   serial = @next_serial
-  @next_serial += 1
+  @next_serial = next_number(serial)
   @serials[link] = serial
   @by_serial[serial] = link
   list(edit @by_end, link.first, serial)

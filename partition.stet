@@ -1,6 +1,7 @@
 // Which identifiers share a row. This module knows nothing of links, and is the only one that can
 // change a row.
 
+import ./counters { next_number }
 import ./links { Identifier }
 
 type RowId = Int
@@ -194,7 +195,7 @@ fn Partition.store(edit self, identifier: Identifier) -> RowId {
 
   if @row_of.get(identifier) is some(row) { return row }
   row = @next_row
-  @next_row += 1
+  @next_row = next_number(row)
   var cells = Map<Text, Identifier>()
   cells[identifier.system] = identifier
   @cells[row] = cells
