@@ -62,7 +62,7 @@ pub fn Assembly.remove(edit self, link: Link) {
 
 // Returns the routes to an identifier from the rest of its row.
 pub fn Assembly.routes_to(self, goal: Identifier) -> Routes {
-  claim result.goal == goal and result.uses_only(@links)
+  claim result.goal == goal and result.uses_only(@links) and result.has_no_shortcut(@links)
   claim every start: Identifier {
     if @partition.is_together(goal, start) { result.reaches(start) }
   }

@@ -15,6 +15,7 @@ import ./link_set { LinkSet, keeps_order }
 import ./links
 import ./partition { is_joined }
 import ./refusals
+import ./routes { no_chain_is_shorter }
 import ./rows
 
 pub type Identifier = links.Identifier
@@ -202,8 +203,27 @@ pub fn Crosswalk.explain_translation(self, identifier: Identifier, system: Str) 
       and every link in chain.links { @is_accepted(link) }
   }
 
+  claim if result is some(chain) {
+    every other: Chain {
+      if other.start() == identifier
+          and other.end() == chain.end()
+          and every link in other.links { @is_accepted(link) } {
+        chain.links.size <= other.links.size
+      }
+    }
+  }
+
   translation = try @translate(identifier, system)
-  @accepted.routes_to(translation).chain_from(identifier)
+  routes = @accepted.routes_to(translation)
+  prove every other: Chain {
+    if other.end() == translation and every link in other.links { @is_accepted(link) } {
+      routes.length_from(other.start()) <= other.links.size
+    }
+  } by {
+    no_chain_is_shorter(routes, @accepted.links, other)
+  }
+
+  routes.chain_from(identifier)
 }
 
 // Says what blocks a link now, or returns none if it would be accepted. The link needn't have been
