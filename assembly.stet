@@ -5,12 +5,13 @@ import ./links { Chain, Identifier, Link }
 import ./partition { Partition, is_joined }
 import ./routes { Routes }
 
-// Together, the two claims say that identifiers share a row exactly when links connect them.
+// Together, the first two claims say that identifiers share a row exactly when links connect them.
 pub type Assembly { pub readonly links: LinkSet, pub readonly partition: Partition }
   claim every link: Link {
     if @links.has(link) { @partition.is_together(link.first, link.second) }
   }
   claim is_held_together(@partition, @links)
+  claim @partition.stores_only_joined()
 
 pub fn Assembly.new() -> Assembly {
   claim every link: Link { not result.links.has(link) }
@@ -51,7 +52,7 @@ pub fn Assembly.remove(edit self, link: Link) {
   remaining = @links.touching(members)
   for at, kept in remaining {
     invariant only_splits(old @partition, @partition, link.first)
-    invariant is_held_together(@partition, @links)
+    invariant is_held_together(@partition, @links) and @partition.stores_only_joined()
     invariant every done in remaining[..at] { @partition.is_together(done.first, done.second) }
 
     spec before = @partition

@@ -267,14 +267,29 @@ pub fn Crosswalk.rows(self) -> List<Row> {
     }
   }
 
+  // Each is one whole row of the table.
+  claim every row in result {
+    row.identifiers.size >= 2 and every member in row.identifiers {
+      every other: Identifier { row.identifiers.has(other) == @share_a_row(member, other) }
+    }
+  }
+
+  claim every at in 1..result.size { result[at - 1].identifiers[0] < result[at].identifiers[0] }
+
   var listed = @accepted.partition.representatives().map(identifier => @row(identifier))
-  listed.sort_by(row => row.identifiers[..])
+  listed.sort_by(row => (row.identifiers[0].system[..], row.identifiers[0].value[..]))
   listed
 }
 
 // Returns the table's columns, which are the systems that appear in `rows`, sorted.
 pub fn Crosswalk.systems(self) -> List<Text> {
   claim never panics
+  claim every at in 1..result.size { result[at - 1] < result[at] }
+  claim every system: Text {
+    result.has(system) == any one: Identifier, other: Identifier {
+      one.system == system and one != other and @share_a_row(one, other)
+    }
+  }
 
   @accepted.partition.systems().keys().sorted()
 }

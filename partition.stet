@@ -24,7 +24,13 @@ pub type Partition {
 
   claim every row, cells in @cells { row < @next_row and cells.size > 0 }
 
+  // This isn't claimed of every value, since `join` stores each side before it moves one.
+  claim every pub method {
+    if (old self).stores_only_joined() { @stores_only_joined() }
+  }
+
 pub fn Partition.new() -> Partition {
+  claim result.stores_only_joined()
   claim every one: Identifier, other: Identifier {
     result.is_together(one, other) == (one == other)
   }
@@ -51,6 +57,7 @@ pub fn Partition.counterpart(self, identifier: Identifier, system: Str) -> Ident
 // Returns all of an identifier's row, in no particular order.
 pub fn Partition.members(self, identifier: Identifier) -> List<Identifier> {
   claim every other: Identifier { result.has(other) == @is_together(identifier, other) }
+  claim result.all_distinct(member => member.system)
 
   row = @row_of.get(identifier) else return [identifier]
   @cells[row].values()
@@ -68,7 +75,10 @@ pub fn Partition.representatives(self) -> List<Identifier> {
     }
   }
 
-  // Only `join` stores a row, so each has at least two cells.
+  claim if @stores_only_joined() {
+    every chosen in result { @has_company(chosen) }
+  }
+
   var chosen = List<Identifier>()
   for at in 0..@cells.size {
     invariant chosen.size == at
@@ -81,6 +91,13 @@ pub fn Partition.representatives(self) -> List<Identifier> {
 }
 
 pub fn Partition.systems(self) -> Set<Text> {
+  claim if @stores_only_joined() {
+    every system: Text {
+      result.has(system)
+        == any identifier: Identifier { identifier.system == system and @has_company(identifier) }
+    }
+  }
+
   var systems = Set<Text>()
   for identifier, _ in @row_of { systems.add(identifier.system) }
   systems
@@ -143,6 +160,7 @@ fn Partition.row_size(self, identifier: Identifier) -> Size {
 fn Partition.move_row(edit self, from: Identifier, to: Identifier) {
   proved require not @would_clash(from, to) and not @is_together(from, to)
   claim is_joined(old self, self, from, to)
+  claim every other, _ in @row_of { (old @row_of).has(other) or other == from or other == to }
 
   source = @store(from)
   target = @store(to)
@@ -189,6 +207,7 @@ fn set_row(edit row_of: Map<Identifier, RowId>, cells: Map<Text, Identifier>, ro
 fn Partition.store(edit self, identifier: Identifier) -> RowId {
   claim @row_of.get(identifier) == result
   claim every other, row in old @row_of { @row_of.get(other) == row }
+  claim every other, _ in @row_of { (old @row_of).has(other) or other == identifier }
   claim every one: Identifier, other: Identifier {
     @is_together(one, other) == (old self).is_together(one, other)
   }
@@ -214,6 +233,15 @@ pub fn Partition.dissolve(edit self, identifier: Identifier) {
   row = @row_of.get(identifier) else return
   cells = @cells.swap_remove(row) else panic("a stored identifier's row has cells")
   for _, member in cells { @row_of.swap_remove(member) }
+}
+
+// Whether an identifier's row has another one in it.
+pub spec fn Partition.has_company(self, identifier: Identifier) -> Bool {
+  any other: Identifier { other != identifier and @is_together(identifier, other) }
+}
+
+pub spec fn Partition.stores_only_joined(self) -> Bool {
+  every identifier, _ in @row_of { @has_company(identifier) }
 }
 
 // Whether `after` is `before` with the rows of `one` and `other` joined, and no other change.

@@ -5,9 +5,12 @@ import ./partition { Partition }
 
 // One thing's identifiers, sorted by system. It's a copy, which doesn't change with the table.
 pub type Row { pub readonly identifiers: List<Identifier> }
+  claim @identifiers.size > 0
   claim every one in @identifiers {
     every other in @identifiers { one == other or one.system != other.system }
   }
+
+  claim every at in 1..@identifiers.size { @identifiers[at - 1].system < @identifiers[at].system }
 
 pub Row is Shown {
   fn text(self) -> Text { @identifiers.map(identifier => "{identifier}").join(", ") }
