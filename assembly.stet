@@ -1,6 +1,6 @@
 // The accepted links, and the rows that they make.
 
-import ./link_set { LinkSet }
+import ./link_set { LinkSet, keeps_order }
 import ./links { Chain, Identifier, Link }
 import ./partition { Partition, is_joined }
 import ./routes { Routes }
@@ -32,6 +32,8 @@ pub fn Assembly.add(edit self, link: Link) {
   }
 
   claim is_joined(old @partition, @partition, link.first, link.second)
+  claim keeps_order(old @links, @links)
+  claim if (old @links).has(link) { identical(self, old self) } else { @links.is_newest(link) }
 
   @links.add(link)
   @partition.join(link.first, link.second)
@@ -45,6 +47,7 @@ pub fn Assembly.remove(edit self, link: Link) {
   }
 
   claim only_splits(old @partition, @partition, link.first)
+  claim keeps_order(old @links, @links)
 
   members = @partition.members(link.first)
   @links.remove(link)

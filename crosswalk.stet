@@ -11,7 +11,7 @@ must terminate
 
 import ./assembly { Assembly }
 import ./counters { next_number }
-import ./link_set { LinkSet, keeps_order }
+import ./link_set { LinkSet, adding_extends_the_end, keeps_order }
 import ./links
 import ./partition { is_joined }
 import ./refusals
@@ -65,12 +65,14 @@ pub fn Crosswalk.assert_link(edit self, link: Link) -> Outcome {
       and @is_held(other) == ((old self).is_held(other) or (other == link and is_blocked))
   }
 
-  // A newly held link goes to the back of the queue.
-  claim keeps_order(old @held, @held)
-  claim if is_blocked and not (old self).is_held(link) {
-    every other: Link {
-      if (old self).is_held(other) { @held.is_older(other, link) }
-    }
+  // A new link goes to the back of its list, and no other moves.
+  claim keeps_order(old @held, @held) and keeps_order(before.links, @accepted.links)
+  claim if (old self).is_accepted(link) or (old self).is_held(link) {
+    identical(self, old self)
+  } else if is_blocked {
+    @held.is_newest(link)
+  } else {
+    @accepted.links.is_newest(link)
   }
 
   if Refusal.of(link, @accepted) is some(refusal) {
@@ -105,7 +107,10 @@ pub fn Crosswalk.withdraw(edit self, link: Link) -> List<Link> fails UnknownLink
   }
 
   claim if succeeds { before.held.is_oldest_first(result) }
-  claim keeps_order(before.held, @held)
+  claim keeps_order(before.held, @held) and keeps_order(before.accepted.links, @accepted.links)
+
+  // Those that get in become the newest accepted links, in the order they're returned.
+  claim if succeeds { @accepted.links.ends_with(result) }
 
   // No link stays held because a younger one was let in ahead of it.
   claim every waiting: Link {
@@ -137,6 +142,8 @@ pub fn Crosswalk.withdraw(edit self, link: Link) -> List<Link> fails UnknownLink
         and @held.has(other) == (before.is_held(other) and not released.has(other))
     }
 
+    invariant keeps_order(before.accepted.links, @accepted.links)
+    invariant @accepted.links.ends_with(released)
     invariant every other in released { candidates[..at].has(other) }
     invariant every waiting: Link {
       if @held.has(waiting) and not candidates[at..].has(waiting) {
@@ -151,8 +158,13 @@ pub fn Crosswalk.withdraw(edit self, link: Link) -> List<Link> fails UnknownLink
       continue
     }
 
+    prove before.is_held(candidate) and not before.is_accepted(candidate)
+    prove not candidates[..at].has(candidate)
+    prove not @accepted.links.has(candidate)
     @held.remove(candidate)
+    spec so_far = @accepted.links
     @accepted.add(candidate)
+    proof adding_extends_the_end(so_far, @accepted.links, released, candidate)
     released.push(candidate)
   }
 
@@ -306,6 +318,7 @@ pub fn Crosswalk.is_held(self, link: Link) -> Bool { @held.has(link) }
 pub fn Crosswalk.accepted_links(self) -> List<Link> {
   claim never panics
   claim every link: Link { result.has(link) == @is_accepted(link) }
+  claim @accepted.links.is_oldest_first(result)
 
   @accepted.links.all()
 }

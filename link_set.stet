@@ -30,11 +30,7 @@ pub fn LinkSet.has(self, link: Link) -> Bool { @serials.has(link) }
 pub fn LinkSet.add(edit self, link: Link) {
   claim every other: Link { @has(other) == (other == link or (old self).has(other)) }
   claim keeps_order(old self, self)
-  claim if not (old self).has(link) {
-    every other: Link {
-      if (old self).has(other) { @is_older(other, link) }
-    }
-  }
+  claim if (old self).has(link) { identical(self, old self) } else { @is_newest(link) }
 
   if @has(link) { return }
   serial = @next_serial
@@ -132,10 +128,32 @@ pub spec fn LinkSet.is_older(self, one: Link, other: Link) -> Bool {
   @serials.get(one) is some(earlier) and @serials.get(other) is some(later) and earlier < later
 }
 
+pub spec fn LinkSet.is_newest(self, link: Link) -> Bool {
+  every other: Link {
+    if @has(other) and other != link { @is_older(other, link) }
+  }
+}
+
 pub spec fn LinkSet.is_oldest_first(self, links: [Link]) -> Bool {
   every later in 0..links.size {
     every earlier in 0..later { @is_older(links[earlier], links[later]) }
   }
+}
+
+// Whether these are the newest links here, oldest first.
+pub spec fn LinkSet.ends_with(self, links: [Link]) -> Bool {
+  @is_oldest_first(links) and every link in links {
+    every other: Link {
+      if @has(other) and not links.has(other) { @is_older(other, link) }
+    }
+  }
+}
+
+pub proof fn adding_extends_the_end(before: LinkSet, after: LinkSet, newest: [Link], link: Link) {
+  require before.ends_with(newest), keeps_order(before, after), after.is_newest(link)
+  require not before.has(link), every other in newest { before.has(other) }
+  require every other: Link { after.has(other) == (other == link or before.has(other)) }
+  claim after.ends_with(newest + [link])
 }
 
 // Whether the links that are in both sets are in the same order in each.

@@ -115,13 +115,16 @@ pub fn Partition.clashes(
   }
 
   claim result.is_empty() == not @would_clash(one, other)
+  claim every at in 1..result.size { result[at - 1].0.system < result[at].0.system }
 
   if @is_together(one, other) { return [] }
 
   // Only a system that's in the shorter row can clash.
   shorter = @members(if @row_size(one) < @row_size(other) { one } else { other })
   var pairs = shorter.filter_map(member => @clash_in(member.system, one, other))
+  prove pairs.all_distinct(pair => pair.0.system)
   pairs.sort_by(pair => pair.0.system[..])
+  prove pairs.all_distinct(pair => pair.0.system)
   pairs
 }
 
@@ -131,7 +134,10 @@ fn Partition.clash_in(
   one: Identifier,
   other: Identifier,
 ) -> (Identifier, Identifier)? {
-  claim if result is some(pair) { @is_clash(one, other, pair.0, pair.1) }
+  claim if result is some(pair) {
+    pair.0.system == system and @is_clash(one, other, pair.0, pair.1)
+  }
+
   claim every left: Identifier, right: Identifier {
     if left.system == system and @is_clash(one, other, left, right) { result == (left, right) }
   }

@@ -50,10 +50,12 @@ internal fn Refusal.of(link: Link, accepted: Assembly) -> Refusal? {
   Refusal { link, clashes }
 }
 
-// Whether this names all of a link's clashes and no others, and shows what connects each.
+// Whether this names all of a link's clashes and no others, once each and sorted by system, and
+// shows what connects each.
 internal spec fn Refusal.explains(self, link: Link, accepted: Assembly) -> Bool {
   @link == link
     and @clashes.size > 0
+    and (every at in 1..@clashes.size { @clashes[at - 1].first.system < @clashes[at].first.system })
     and (every clash in @clashes {
       accepted.partition.is_clash(link.first, link.second, clash.first, clash.second)
         and clash.is_connected(link, accepted)
