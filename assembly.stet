@@ -80,6 +80,31 @@ pub fn Assembly.routes_to(self, goal: Identifier) -> Routes {
   routes
 }
 
+// Rows come from the links alone, so fewer links can only make smaller rows.
+pub proof fn fewer_links_join_less(fewer: Assembly, more: Assembly) {
+  require every link: Link {
+    if fewer.links.has(link) { more.links.has(link) }
+  }
+
+  claim every one: Identifier, other: Identifier {
+    if fewer.partition.is_together(one, other) { more.partition.is_together(one, other) }
+  } by {
+    stays_in_row(fewer, more, one, other)
+  }
+}
+
+proof fn stays_in_row(fewer: Assembly, more: Assembly, one: Identifier, other: Identifier) {
+  require every link: Link {
+    if fewer.links.has(link) { more.links.has(link) }
+  }
+
+  require fewer.partition.is_together(one, other)
+  claim more.partition.is_together(one, other)
+
+  spec side = more.partition.row_set(one)
+  prove not is_crossed(fewer.partition, fewer.links, one, side)
+}
+
 // Whether `after` is `before`, except that the row of `member` may have come apart.
 pub spec fn only_splits(before: Partition, after: Partition, member: Identifier) -> Bool {
   every one: Identifier, other: Identifier {

@@ -9,7 +9,7 @@ pub module
 must only panic explicitly
 must terminate
 
-import ./assembly { Assembly }
+import ./assembly { Assembly, fewer_links_join_less }
 import ./counters { next_number }
 import ./link_set { LinkSet, adding_extends_the_end, keeps_order }
 import ./links
@@ -330,4 +330,26 @@ pub fn Crosswalk.held_links(self) -> List<Link> {
   claim @held.is_oldest_first(result)
 
   @held.all()
+}
+
+// Whether each link of this table stands the same way in `whole`, and they're in the same order.
+internal spec fn Crosswalk.is_part_of(self, whole: Crosswalk) -> Bool {
+  keeps_order(@accepted.links, whole.accepted.links)
+    and keeps_order(@held, whole.held)
+    and every link: Link {
+      (whole.is_accepted(link) or not @is_accepted(link))
+        and (whole.is_held(link) or not @is_held(link))
+    }
+}
+
+internal proof fn rows_follow_links(fewer: Crosswalk, more: Crosswalk) {
+  require every link: Link {
+    if fewer.is_accepted(link) { more.is_accepted(link) }
+  }
+
+  claim every one: Identifier, other: Identifier {
+    if fewer.share_a_row(one, other) { more.share_a_row(one, other) }
+  }
+
+  fewer_links_join_less(fewer.accepted, more.accepted)
 }

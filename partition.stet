@@ -241,6 +241,12 @@ pub fn Partition.dissolve(edit self, identifier: Identifier) {
   for _, member in cells { @row_of.swap_remove(member) }
 }
 
+pub spec fn Partition.row_set(self, identifier: Identifier) -> SpecSet<Identifier> {
+  claim every other: Identifier { result.has(other) == @is_together(identifier, other) }
+
+  SpecSet.of(@row_of.keys()).filter(other => @is_together(identifier, other)).with_key(identifier)
+}
+
 // Whether an identifier's row has another one in it.
 pub spec fn Partition.has_company(self, identifier: Identifier) -> Bool {
   any other: Identifier { other != identifier and @is_together(identifier, other) }

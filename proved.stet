@@ -1,6 +1,6 @@
 // The spec's rules, in terms of the package's public calls. Each is proved for every table.
 
-import ./crosswalk { Crosswalk, Identifier, Link }
+import ./crosswalk { Crosswalk, Identifier, Link, rows_follow_links }
 
 pub proof fn a_row_has_one_identifier_per_system(
   table: Crosswalk,
@@ -62,4 +62,46 @@ pub proof fn each_source_has_its_own_link(
 pub proof fn what_is_saved_reads_back(identifier: Identifier, link: Link) {
   claim Identifier.from_stand_in(identifier.stand_in()) == identifier
   claim Link.from_stand_in(link.stand_in()) == link
+}
+
+// Restores a table as README.md says to. It gets the same links, in the same order, and the same
+// rows.
+pub fn restored(saved: Crosswalk) -> Crosswalk {
+  claim result.is_part_of(saved)
+  claim every link: Link {
+    result.is_accepted(link) == saved.is_accepted(link)
+      and result.is_held(link) == saved.is_held(link)
+  }
+
+  claim every one: Identifier, other: Identifier {
+    result.share_a_row(one, other) == saved.share_a_row(one, other)
+  }
+
+  var table = Crosswalk.new()
+  accepted = saved.accepted_links()
+  for at, link in accepted {
+    invariant table.is_part_of(saved)
+    invariant every other: Link {
+      table.is_accepted(other) == accepted[..at].has(other) and not table.is_held(other)
+    }
+
+    proof rows_follow_links(table, saved)
+    _ = table.assert_link(link)
+  }
+
+  held = saved.held_links()
+  for at, link in held {
+    invariant table.is_part_of(saved)
+    invariant every other: Link {
+      table.is_accepted(other) == saved.is_accepted(other)
+        and table.is_held(other) == held[..at].has(other)
+    }
+
+    proof rows_follow_links(saved, table)
+    _ = table.assert_link(link)
+  }
+
+  proof rows_follow_links(table, saved)
+  proof rows_follow_links(saved, table)
+  table
 }
