@@ -117,6 +117,12 @@ pub fn Crosswalk.withdraw(edit self, link: Link) -> List<Link> fails UnknownLink
     if @is_held(waiting) { before.is_blocked_by_seniors(waiting, @accepted) }
   }
 
+  // A link is tried again only if it touches the withdrawn link's row.
+  claim before Assembly.blocks(_, retried) {
+    (old self).share_a_row(link.first, retried.first)
+      or (old self).share_a_row(link.first, retried.second)
+  }
+
   if @is_held(link) {
     @held.remove(link)
     return []

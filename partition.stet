@@ -152,13 +152,18 @@ pub fn Partition.join(edit self, one: Identifier, other: Identifier) {
   proved require not @would_clash(one, other)
   claim is_joined(old self, self, one, other)
 
-  if @is_together(one, other) { return }
-
   // Moving the shorter row means that no identifier is moved more than log n times.
+  claim before Partition.move_row(_, from, to) {
+    (old self).members(from).size <= (old self).members(to).size
+  }
+
+  if @is_together(one, other) { return }
   if @row_size(one) < @row_size(other) { @move_row(one, other) } else { @move_row(other, one) }
 }
 
 fn Partition.row_size(self, identifier: Identifier) -> Size {
+  claim result == @members(identifier).size
+
   row = @row_of.get(identifier) else return 1
   @cells[row].size
 }

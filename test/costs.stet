@@ -1,0 +1,124 @@
+// Checks the costs that README.md gives. Each case does the same amount of work in a small table
+// and in one that's at least a hundred times larger, where it mustn't take much longer. Comparing
+// the two keeps the check from depending on how fast the machine is.
+
+import crosswalk { Crosswalk, Identifier, Link }
+
+const small = 100
+const large = 20_000
+
+// A cache miss can make the large table a few times slower. Work that grows with it makes it tens
+// or hundreds of times slower.
+const allowed_slowdown = 10
+
+// Only the fastest round counts, so a busy machine or a map that has to grow doesn't matter.
+const rounds = 7
+
+data TooSlow { name: Text }
+
+fn id(system: Str, value: Int) -> Identifier { Identifier(system, "{value}") }
+
+fn link(one: Identifier, other: Identifier) -> Link { Link(one, other, "feed") }
+
+const hub = Identifier("hub", "0")
+const placeholder = Identifier("shop", "unknown")
+const bin = Identifier("warehouse", "kettle")
+const listed = Link(bin, Identifier("shop", "kettle"), "feed")
+const blocked = Link(bin, Identifier("shop", "toaster"), "feed")
+
+// Returns a table with `size` short rows, a row of `size` identifiers around `hub`, and `size` held
+// links to `placeholder`. Apart from all those is the row of `bin`, which blocks one link.
+fn crowded(size: Int) -> Crosswalk {
+  var table = Crosswalk.new()
+  _ = table.assert_link(link(placeholder, id("supplier", -1)))
+  for n in 0..size {
+    _ = table.assert_link(link(id("warehouse", n), id("shop", n)))
+    _ = table.assert_link(link(hub, id("spoke {n}", 0)))
+    _ = table.assert_link(link(placeholder, id("supplier", n)))
+  }
+
+  _ = table.assert_link(listed)
+  _ = table.assert_link(blocked)
+  table
+}
+
+// The cases whose work doesn't depend on the table's size repeat it this many times in a round.
+const repeats = 200
+
+// A linear case reads all of a row or a queue, so it's repeated less often where that's longer.
+table Case                  | is_linear: Bool {
+  translate_in_a_wide_row   | false
+  join_to_a_wide_row        | false
+  explain_in_a_short_row    | false
+  refuse_in_a_short_row     | false
+  withdraw_from_a_short_row | false
+  withdraw_a_held_link      | false
+  explain_in_a_wide_row     | true
+  refuse_in_a_wide_row      | true
+  withdraw_from_a_wide_row  | true
+  retry_a_long_queue        | true
+}
+
+// Returns true if the table answered as it should, so that a case can't pass by doing nothing.
+fn Case.run_once(self, edit table: Crosswalk, serial: Int) -> Bool {
+  match self {
+    :translate_in_a_wide_row => table.translate(hub, "spoke {small - 1}") is not none
+    :join_to_a_wide_row => {
+      // A link's ends are sorted, so these put the wide row at each end in turn.
+      table.assert_link(link(id("a {serial}", 0), hub)) == :accepted
+        and table.assert_link(link(hub, id("z {serial}", 0))) == :accepted
+    }
+    :explain_in_a_short_row => table.explain_translation(bin, "shop") is not none
+    :refuse_in_a_short_row => table.assert_link(blocked) is :held(_)
+    :withdraw_from_a_short_row => {
+      released = table.withdraw(listed)
+      _ = table.withdraw(blocked)
+      _ = table.assert_link(listed)
+      released == [blocked] and table.assert_link(blocked) is :held(_)
+    }
+    :withdraw_a_held_link => {
+      held = link(placeholder, id("supplier", serial % small))
+      table.withdraw(held).is_empty() and table.assert_link(held) is :held(_)
+    }
+    :explain_in_a_wide_row => table.explain_translation(hub, "spoke 0") is not none
+    :refuse_in_a_wide_row => table.refusal(link(hub, id("spoke 0", 1))) is not none
+    :withdraw_from_a_wide_row => {
+      spoke = link(hub, id("spoke 0", 0))
+      table.withdraw(spoke).is_empty() and table.assert_link(spoke) == :accepted
+    }
+    :retry_a_long_queue => {
+      winner = table.translate(placeholder, "supplier") else return false
+      blocker = link(placeholder, winner)
+      table.withdraw(blocker).size == 1 and table.assert_link(blocker) is :held(_)
+    }
+  }
+}
+
+fn Case.calls_per_round(self, size: Int) -> Int {
+  if @is_linear { large / size } else { repeats }
+}
+
+fn Case.fastest_round(self, take table: Crosswalk, size: Int) -> Duration {
+  calls = @calls_per_round(size)
+  times = List.filled_by(rounds, round => {
+    start = Clock.monotonic()
+    for call in 0..calls {
+      if not @run_once(edit table, round * calls + call) { panic("a wrong answer in {@name}") }
+    }
+
+    Clock.monotonic() - start
+  })
+
+  times.min() else panic("there's at least one round")
+}
+
+fn main() {
+  small_table = crowded(small)
+  large_table = crowded(large)
+  for case in Case.all {
+    in_small = case.fastest_round(copy small_table, small)
+    in_large = case.fastest_round(copy large_table, large)
+    Console.print("{case.name}: {in_small} in the small table, and {in_large} in the large")
+    if in_large > in_small * allowed_slowdown { fail TooSlow { name: case.name } }
+  }
+}
