@@ -5,7 +5,10 @@ fn id(text: Str) -> Identifier {
 
 fn assembled(links: [Link]) -> Assembly {
   var assembly = Assembly.new()
-  for link in links { assembly.add(link) }
+  for link in links {
+    if not assembly.blocks(link) { assembly.add(link) }
+  }
+
   assembly
 }
 
