@@ -65,3 +65,11 @@ test "a system, a value or a source that's spelled another way is another one" {
   expect table.row(known).get(spelling) is none
   expect not table.is_accepted(Link(known, id("shop:S1"), spelling))
 }
+
+test "of two chains that are as short, the one by the older links is shown" {
+  (older, newer) = each(("b:1", "c:1"), ("c:1", "b:1"))
+  older_way = [link("a:1", older), link(older, "d:1")]
+  table = table_of(older_way + [link("a:1", newer), link(newer, "d:1")])
+  expect table.explain_translation(id("a:1"), "d")?.links == older_way
+  expect table.explain_translation(id("d:1"), "a")?.links == older_way.reversed()
+}
