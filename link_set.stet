@@ -26,6 +26,9 @@ pub fn LinkSet.new() -> LinkSet {
 
 pub fn LinkSet.has(self, link: Link) -> Bool { @serials.has(link) }
 
+// Returns how many identifiers the links touch.
+pub fn LinkSet.end_count(self) -> Size { @by_end.size }
+
 // Adds a link as the newest. One that's already here keeps its place.
 pub fn LinkSet.add(edit self, link: Link) {
   claim every other: Link { @has(other) == (other == link or (old self).has(other)) }
@@ -116,6 +119,7 @@ fn LinkSet.oldest_first(self, serials: Set<Serial>) -> List<Link> {
 
 // The identifiers that the links touch.
 pub spec fn LinkSet.ends(self) -> [Identifier] {
+  claim result.size == @end_count()
   claim every link: Link {
     if @has(link) { result.has(link.first) and result.has(link.second) }
   }

@@ -26,30 +26,30 @@ pub fn Routes.find(links: LinkSet, goal: Identifier) -> Routes {
 
   claim result.has_no_shortcut(links)
 
-  var routes = Routes { goal, hops: Map() }, visited = 0
+  var routes = Routes { goal, hops: Map() }
   routes.visit(links, goal)
 
-  // A map keeps its keys in the order they were added, so `hops` is the queue too.
-  while visited < routes.hops.size {
+  // A map keeps its keys in the order they were added, so `hops` is the queue too. The loop has a
+  // bound so that an importer's check can see that it ends, which it can't for a `while`.
+  for visited in 0..links.end_count() {
     invariant routes.goal == goal and routes.uses_only(links)
     invariant 0 <= visited <= routes.hops.size and routes.has_visited(links, goal)
     invariant every at in 0..visited { routes.has_visited(links, routes.hops.key_at(at)) }
     invariant routes.is_queued_in_order(visited)
-    decreases links.ends().size - visited
 
-    proof routes_fit(routes, links)
+    if visited == routes.hops.size { break }
     next = copy routes.hops.key_at(visited)
     routes.visit(links, next)
-    visited += 1
   }
 
+  proof routes_fit(routes, links)
   routes
 }
 
-// Each hop starts at a different end of the links, so the search runs out of identifiers to visit.
+// Each hop starts at a different end of the links, so the bound never cuts the search short.
 proof fn routes_fit(routes: Routes, links: LinkSet) {
   require routes.uses_only(links)
-  claim routes.hops.size <= links.ends().size
+  claim routes.hops.size <= links.end_count()
 
   pigeonhole(routes.hops.keys(), identifier => identifier, links.ends())
 }
@@ -96,12 +96,12 @@ pub fn Routes.chain_from(self, start: Identifier) -> Chain {
   claim result.links.size == @length_from(start)
 
   var chain = Chain.starting_at(start)
-  while @hops.get(chain.end()) is some(hop) {
+  length = @hops.get(start)?.distance else return chain
+  for followed in 0..length {
     invariant chain.start() == start and @reaches(chain.end())
-    invariant chain.links.size + @length_from(chain.end()) == @length_from(start)
-    decreases @length_from(chain.end())
+    invariant chain.links.size == followed and @length_from(chain.end()) == length - followed
 
-    chain.follow(hop.link)
+    chain.follow(@hops[chain.end()].link)
   }
 
   chain
