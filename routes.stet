@@ -153,10 +153,7 @@ proof fn no_tail_is_shorter(routes: Routes, links: LinkSet, chain: Chain, at: In
   claim routes.length_from(chain.identifiers[at]) <= chain.links.size - at
   decreases chain.links.size - at
 
-  if at < chain.links.size {
-    no_tail_is_shorter(routes, links, chain, at + 1)
-    prove links.has(chain.links[at])
-  }
+  if at < chain.links.size { no_tail_is_shorter(routes, links, chain, at + 1) }
 }
 
 // Whether the hops are sorted by distance, and those still to visit differ by at most one link.
