@@ -17,6 +17,7 @@
    links that connect them.
 5. A link that I asserted is either accepted or held until I withdraw it.
 6. No link stays held once nothing blocks it, and held links are retried oldest first.
+7. A table that I save and restore has the same links, spelled the same way and in the same order.
 
 ## Other rules
 - An identifier that no accepted link joins to another is in a row by itself, which `rows()` leaves

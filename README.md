@@ -61,23 +61,44 @@ identifiers, `first` and `second`, and the `chain` that connects them through th
 
 ## Speed
 `translate` takes constant time. Joining two rows takes time for the shorter one. An explanation or a
-refusal reads all the accepted links of the rows involved. Withdrawing an accepted link reads those
-of its row, and retries each held link that touches the row, so to clear out many links of one
-identifier, withdraw the held ones first. A table of 300,000 links takes about 400 MB.
+refusal reads all the accepted links of the rows involved, and a refusal then builds a chain for each
+clash. Withdrawing a held link takes constant time. Withdrawing an accepted link reads those of its
+row, and retries each held link that touches the row, so to clear out many links of one identifier,
+withdraw the held ones first. A table of 300,000 links between short identifiers takes about 400 MB.
 
 ## What's proved
 - No row holds two identifiers from one system, and no identifier is in two rows.
 - Translating there and back returns the starting identifier.
 - Two identifiers share a row exactly when accepted links connect them. A translation's chain runs
-  from the identifier to its translation, and has only accepted links.
-- A link is refused exactly when it would cause a clash. The refusal names every clashing pair and no
-  other, each with an unbroken chain of accepted links and the refused one.
+  from the identifier to its translation, has only accepted links, and is as short as any that does.
+- A link is refused exactly when it would cause a clash. The refusal names every clashing pair once
+  and no other, sorted by system, each with an unbroken chain of accepted links and the refused one.
 - An asserted link is either accepted or held until it's withdrawn, and an accepted one is never
-  pushed out.
+  pushed out. Asserting a link again changes nothing, and nor does a withdrawal that fails.
 - Every held link is blocked right now. Held links get in oldest first, and none stays held because
   a younger one was let in ahead of it.
+- The lists of rows, columns, accepted links and held links have just what they should, in the
+  orders given above.
+- Systems, values and sources are kept and compared exactly, and a link has no direction.
+- A link hands a format its exact parts, and is made again from them unchanged. Asserting a table's
+  accepted and then its held links in a new table gives the same links, order and rows.
+- A join moves the shorter row, and a withdrawal retries only links that touch the withdrawn link's row.
+- Every call ends, and none panics until a table runs out of numbers, as described below.
 
-The proofs cover the calls that return. That the search for chains ends, and that three internal
-checks which would panic never fail, are only tested. So are that chains are the shortest, the order
-of rows, columns, clashes and accepted links, which columns are listed, the printed forms, and saving
-and restoring. The tests compare the package with a slow model of the spec, over random steps.
+The proofs assume that Stet's standard library is right, and that memory doesn't run out.
+
+## What's only tested
+- That a refusal's chains are the shortest, and which of two equally short chains is shown.
+- The printed forms, including the text of `UnknownLink`.
+- Writing and reading the JSON or the bytes themselves. No other format is tested.
+- How long calls take. test/costs.stet times translating, joining, explaining, refusing and
+  withdrawing in a small table and in one 200 times its size. It fails if a call is ten times slower
+  than the costs above allow, so it won't notice a small slowdown, or one that's the same at each size.
+
+The tests also compare the package with a slow model of the spec, over random steps. Memory was
+measured by hand, and nothing checks it.
+
+## What's checked at run time
+`stet add` says that the package has 4 calls of `panic`. Three are internal checks, which are proved
+never to fail. The fourth stops a table that has used up its 2^63 numbers for links or for rows,
+which would take centuries of nonstop calls.
