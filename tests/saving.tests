@@ -21,6 +21,13 @@ test "a table is restored from its links, with its queue in order" {
   expect restored.accepted_links() == table.accepted_links()
 }
 
+test "a table's links are saved as a plain list, with no record around them" {
+  table = table_of([link("a:1", "b:1"), link("a:1", "b:2", "audit")])
+  links = table.accepted_links() + table.held_links()
+  expect json.decode<List<Link>>(json.encode(links)) == links
+  expect bytes.try_decode<List<Link>>(bytes.encode(links)) == links
+}
+
 test "any links read back as they were written" (saved: Saved) {
   expect json.decode<Saved>(json.encode(saved)) == saved
   expect bytes.try_decode<Saved>(bytes.encode(saved)) == saved
