@@ -56,8 +56,9 @@ identifiers, `first` and `second`, and the `chain` that connects them through th
   their case first if you need to.
 - A link has no direction, but the same pair from another source is another link.
 - A held link that's refused again keeps its place in the queue.
-- To save a table, write `accepted_links() + held_links()` in any format, such as JSON. To restore
-  it, assert those links in that order in a new table.
+- To save a table, pass `accepted_links() + held_links()` to `json.encode` or `bytes.encode`. To
+  restore it, read them back as a `List<Link>`, and assert them in that order in a new table. A link
+  is a nested record, so for a flat format such as CSV, copy its five parts to a record of your own.
 
 ## Speed
 `translate` takes constant time. Joining two rows takes time for the shorter one. An explanation or a

@@ -1,5 +1,8 @@
 // The values that a table is made of: identifiers, the links between them, and chains of links.
 
+import bytes { Bytes }
+import json { Json }
+
 // One system's name for a thing. Both parts are compared exactly as they're written.
 pub data Identifier { system: Text, value: Text }
 
@@ -10,7 +13,7 @@ pub Identifier is Shown {
 }
 
 // Formats write the two parts, and not the text, which is ambiguous if a part has a colon.
-pub data WrittenIdentifier { system: Text, value: Text }
+pub data WrittenIdentifier is Json, Bytes { system: Text, value: Text }
 
 pub Identifier is StandIn {
   fn stand_in(self) -> WrittenIdentifier {
@@ -45,8 +48,8 @@ pub Link is Shown {
   fn text(self) -> Text { "{@first} = {@second} ({@source})" }
 }
 
-// How a link is written in JSON or any other format. Its ends may be read in either order.
-pub data WrittenLink { first: Identifier, second: Identifier, source: Text }
+// How a format writes a link. Its ends may be read in either order.
+pub data WrittenLink is Json, Bytes { first: Identifier, second: Identifier, source: Text }
 
 pub Link is StandIn {
   fn stand_in(self) -> WrittenLink {
