@@ -81,7 +81,7 @@ withdraw the held ones first. A table of 300,000 links between short identifiers
 - The lists of rows, columns, accepted links and held links have just what they should, in the
   orders given above.
 - Systems, values and sources are kept and compared exactly, and a link has no direction.
-- A link hands a format its exact parts, and is made again from them unchanged. Asserting a table's
+- A list of links that's written as JSON or as bytes reads back unchanged. Asserting a table's
   accepted and then its held links in a new table gives the same links, order and rows.
 - A join moves the shorter row, and a withdrawal retries only links that touch the withdrawn link's row.
 - Every call ends, and none panics until a table runs out of numbers, as described below.
@@ -91,7 +91,7 @@ The proofs assume that Stet's standard library is right, and that memory doesn't
 ## What's only tested
 - That a refusal's chains are the shortest, and which of two equally short chains is shown.
 - The printed forms, including the text of `UnknownLink`.
-- Writing and reading the JSON or the bytes themselves. No other format is tested.
+- That files saved by an earlier version are still read. No format but JSON and bytes is tested.
 - How long calls take. test/costs.stet times translating, joining, explaining, refusing and
   withdrawing in a small table and in one 200 times its size. It fails if a call is ten times slower
   than the costs above allow, so it won't notice a small slowdown, or one that's the same at each size.

@@ -1,5 +1,7 @@
 // The spec's rules, in terms of the package's public calls. Each is proved for every table.
 
+import bytes
+import json
 import ./crosswalk { Crosswalk, Identifier, Link, rows_follow_links }
 
 pub proof fn a_row_has_one_identifier_per_system(
@@ -62,6 +64,11 @@ pub proof fn each_source_has_its_own_link(
 pub proof fn what_is_saved_reads_back(identifier: Identifier, link: Link) {
   claim Identifier.from_stand_in(identifier.stand_in()) == identifier
   claim Link.from_stand_in(link.stand_in()) == link
+}
+
+pub proof fn saved_links_read_back(links: List<Link>) {
+  claim json.try_decode<List<Link>>(json.encode(links)) == links
+  claim bytes.try_decode<List<Link>>(bytes.encode(links)) == links
 }
 
 // Restores a table as README.md says to. It gets the same links, in the same order, and the same

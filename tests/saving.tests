@@ -1,4 +1,5 @@
 import bytes { Bytes }
+import codec
 import crosswalk { Identifier, Link }
 import json { Json }
 import ./helpers { link, table_of }
@@ -43,6 +44,12 @@ test "every part of a link is saved exactly as it's spelled" {
     + `"second":{"system":"Shop: EU","value":" Kä-07 "},"source":" Price List "}]}`
   expect json.encode(saved) == text
   expect json.decode<Saved>(text) == saved
+}
+
+test "bytes that were saved earlier are still read" {
+  file = codec.from_hex("81247361831732257fc0904173828243949141624132828243949141614131")
+    else panic("that's hex")
+  expect bytes.try_decode<Saved>(file)?.links == [link("a:1", "b:2", "s")]
 }
 
 test "a link that lacks a part isn't read" {
