@@ -25,18 +25,25 @@ const placeholder = Identifier("shop", "unknown")
 const bin = Identifier("warehouse", "kettle")
 const listed = Link(bin, Identifier("shop", "kettle"), "feed")
 const blocked = Link(bin, Identifier("shop", "toaster"), "feed")
+const mug = Identifier("warehouse", "mug")
+
+fn invoice(part: Int, number: Int) -> Link { Link(mug, id("maker", part), "invoice {number}") }
 
 // Returns a table with `size` short rows, a row of `size` identifiers around `hub`, and `size` held
-// links to `placeholder`. Apart from all those is the row of `bin`, which blocks one link.
+// links to `placeholder`. `size` invoices give `mug` one part number, and block as many that give
+// it another. Apart from all those is the row of `bin`, which blocks one link.
 fn crowded(size: Int) -> Crosswalk {
   var table = Crosswalk.new()
   _ = table.assert_link(link(placeholder, id("supplier", -1)))
+  _ = table.assert_link(invoice(1, 0))
   for n in 0..size {
     _ = table.assert_link(link(id("warehouse", n), id("shop", n)))
     _ = table.assert_link(link(hub, id("spoke {n}", 0)))
     _ = table.assert_link(link(placeholder, id("supplier", n)))
+    _ = table.assert_link(invoice(2, n))
   }
 
+  for n in 0..size { _ = table.assert_link(invoice(1, n)) }
   _ = table.assert_link(listed)
   _ = table.assert_link(blocked)
   table
@@ -53,6 +60,8 @@ table Case                  | is_linear: Bool {
   refuse_in_a_short_row     | false
   withdraw_from_a_short_row | false
   withdraw_a_held_link      | false
+  refuse_an_invoice         | false
+  withdraw_an_invoice       | false
   explain_in_a_wide_row     | true
   refuse_in_a_wide_row      | true
   withdraw_from_a_wide_row  | true
@@ -79,6 +88,11 @@ fn Case.run_once(self, edit table: Crosswalk, serial: Int) -> Bool {
     :withdraw_a_held_link => {
       held = link(placeholder, id("supplier", serial % small))
       table.withdraw(held).is_empty() and table.assert_link(held) is :held(_)
+    }
+    :refuse_an_invoice => table.assert_link(invoice(2, serial)) is :held(_)
+    :withdraw_an_invoice => {
+      vouched = invoice(1, serial % small)
+      table.withdraw(vouched).is_empty() and table.assert_link(vouched) == :accepted
     }
     :explain_in_a_wide_row => table.explain_translation(hub, "spoke 0") is not none
     :refuse_in_a_wide_row => table.refusal(link(hub, id("spoke 0", 1))) is not none
