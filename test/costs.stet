@@ -31,7 +31,8 @@ fn invoice(part: Int, number: Int) -> Link { Link(mug, id("maker", part), "invoi
 
 // Returns a table with `size` short rows, a row of `size` identifiers around `hub`, and `size` held
 // links to `placeholder`. `size` invoices give `mug` one part number, and block as many that give
-// it another. Apart from all those is the row of `bin`, which blocks one link.
+// it another. Apart from all those is the row of `bin`, which blocks one link. It's short, but
+// one of its pairs has `size` sources, so no call on a short row may take time for each source.
 fn crowded(size: Int) -> Crosswalk {
   var table = Crosswalk.new()
   _ = table.assert_link(link(placeholder, id("supplier", -1)))
@@ -46,6 +47,10 @@ fn crowded(size: Int) -> Crosswalk {
   for n in 0..size { _ = table.assert_link(invoice(1, n)) }
   _ = table.assert_link(listed)
   _ = table.assert_link(blocked)
+  for n in 0..size {
+    _ = table.assert_link(Link(bin, id("maker", 0), "invoice {n}"))
+  }
+
   table
 }
 
