@@ -62,10 +62,16 @@ identifiers, `first` and `second`, and the `chain` that connects them through th
 
 ## Speed
 `translate` takes constant time. Joining two rows takes time for the shorter one. An explanation or a
-refusal reads all the accepted links of the rows involved, and a refusal then builds a chain for each
-clash. Withdrawing a held link takes constant time. Withdrawing an accepted link reads those of its
-row, and retries each held link that touches the row, so to clear out many links of one identifier,
-withdraw the held ones first. A table of 300,000 links between short identifiers takes about 400 MB.
+refusal reads one link for each linked pair in the rows involved, however many sources the pair has,
+and a refusal then builds a chain for each clash.
+
+Withdrawing a link takes nearly constant time on average if it's held, or if another source links the
+same pair. Withdrawing any other reads the pairs of its row, and retries each held link that touches
+the row. So to clear out many links of one identifier, withdraw the held ones first. In the order they
+were asserted, 8,000 links that compete for one identifier take several seconds, and twice as many
+take four times as long.
+
+A table of 300,000 links between short identifiers takes about 430 MB.
 
 ## What's proved
 - No row holds two identifiers from one system, and no identifier is in two rows.
@@ -100,6 +106,6 @@ The tests also compare the package with a slow model of the spec, over random st
 measured by hand, and nothing checks it.
 
 ## What's checked at run time
-`stet add` says that the package has 4 calls of `panic`. Three are internal checks, which are proved
-never to fail. The fourth stops a table that has used up its 2^63 numbers for links or for rows,
+`stet add` says that the package has 5 calls of `panic`. Four are internal checks, which are proved
+never to fail. The fifth stops a table that has used up its 2^63 numbers for links or for rows,
 which would take centuries of nonstop calls.

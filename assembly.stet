@@ -52,7 +52,7 @@ pub fn Assembly.remove(edit self, link: Link) {
   members = @partition.members(link.first)
   @links.remove(link)
   @partition.dissolve(link.first)
-  remaining = @links.touching(members)
+  remaining = @links.leaders_touching(members)
   for at, kept in remaining {
     invariant only_splits(old @partition, @partition, link.first)
     invariant is_held_together(@partition, @links) and @partition.stores_only_joined()
@@ -62,6 +62,18 @@ pub fn Assembly.remove(edit self, link: Link) {
     @partition.join(kept.first, kept.second)
     proof join_holds_together(before, @links, @partition, @links, kept)
   }
+}
+
+// Removes a link whose pair another source still links, which changes no row.
+pub fn Assembly.remove_spare(edit self, link: Link) {
+  proved require @links.has(link) and @links.has_other_source(link)
+  claim every other: Link {
+    @links.has(other) == (other != link and (old @links).has(other))
+  }
+
+  claim identical(@partition, old @partition) and keeps_order(old @links, @links)
+
+  @links.remove(link)
 }
 
 // Returns the routes to an identifier from the rest of its row.

@@ -1,30 +1,50 @@
 // A set of links that remembers the order they were added in, and finds them by their ends.
+//
+// Any number of sources may link one pair of identifiers. The oldest of those links leads the pair,
+// and stands for the rest wherever it only matters what's connected.
 
 import ./counters { next_number }
 import ./links { Identifier, Link }
-
-// A link gets the next number when it's added, so a smaller number means an older link.
-type Serial = Int
+import ./serials { Serial, Serials }
 
 pub type LinkSet {
   serials: Map<Link, Serial>,
   by_serial: Map<Serial, Link>,
-  by_end: Map<Identifier, Set<Serial>>,
+  by_pair: Map<(Identifier, Identifier), Serials>,
+  by_end: Map<Identifier, Set<Serial>>,  // Only the links that lead their pairs.
   next_serial: Serial,
 }
   claim every link, serial in @serials { @by_serial.get(serial) == link }
   claim every serial, link in @by_serial { @serials.get(link) == serial and serial < @next_serial }
+  claim every pair: (Identifier, Identifier), serial: Serial {
+    (@by_pair.get(pair) is some(sources) and sources.has(serial))
+      == (@by_serial.get(serial) is some(link) and link.pair() == pair)
+  }
+  claim every _, sources in @by_pair { sources.is_below(@next_serial) }
   claim every end: Identifier, serial: Serial {
-    is_listed(@by_end, end, serial) == (@by_serial.get(serial) is some(link) and link.touches(end))
+    is_listed(@by_end, end, serial)
+      == (@by_serial.get(serial) is some(link)
+        and link.touches(end)
+        and is_first_of_pair(@by_serial, serial, link))
   }
 
 pub fn LinkSet.new() -> LinkSet {
   claim every link: Link { not result.has(link) }
 
-  LinkSet { serials: Map(), by_serial: Map(), by_end: Map(), next_serial: 0 }
+  LinkSet { serials: Map(), by_serial: Map(), by_pair: Map(), by_end: Map(), next_serial: 0 }
 }
 
 pub fn LinkSet.has(self, link: Link) -> Bool { @serials.has(link) }
+
+// Whether a source other than the link's own links the same pair.
+pub fn LinkSet.has_other_source(self, link: Link) -> Bool {
+  proved require @has(link)
+  claim result == any other: Link {
+    other != link and other.pair() == link.pair() and @has(other)
+  }
+
+  @by_pair[link.pair()].has_several()
+}
 
 // Returns how many identifiers the links touch.
 pub fn LinkSet.end_count(self) -> Size { @by_end.size }
@@ -40,8 +60,9 @@ pub fn LinkSet.add(edit self, link: Link) {
   @next_serial = next_number(serial)
   @serials[link] = serial
   @by_serial[serial] = link
-  list(edit @by_end, link.first, serial)
-  list(edit @by_end, link.second, serial)
+  edit sources = @by_pair.get_or_insert(link.pair(), Serials.new())
+  if sources.oldest() is none { list(edit @by_end, link, serial) }
+  sources.push(serial)
 }
 
 pub fn LinkSet.remove(edit self, link: Link) {
@@ -52,16 +73,25 @@ pub fn LinkSet.remove(edit self, link: Link) {
   @by_serial.swap_remove(serial)
   unlist(edit @by_end, link.first, serial)
   unlist(edit @by_end, link.second, serial)
+
+  pair = link.pair()
+  @by_pair[pair].remove(serial)
+  if @by_pair[pair].oldest() is some(leader) {
+    list(edit @by_end, link, leader)
+  } else {
+    @by_pair.swap_remove(pair)
+  }
 }
 
-fn list(edit by_end: Map<Identifier, Set<Serial>>, end: Identifier, serial: Serial) {
+fn list(edit by_end: Map<Identifier, Set<Serial>>, link: Link, serial: Serial) {
   claim every each_end: Identifier, each_serial: Serial {
     is_listed(by_end, each_end, each_serial)
       == (is_listed(old by_end, each_end, each_serial)
-        or (each_end == end and each_serial == serial))
+        or (link.touches(each_end) and each_serial == serial))
   }
 
-  by_end.get_or_insert(end, Set()).add(serial)
+  by_end.get_or_insert(link.first, Set()).add(serial)
+  by_end.get_or_insert(link.second, Set()).add(serial)
 }
 
 fn unlist(edit by_end: Map<Identifier, Set<Serial>>, end: Identifier, serial: Serial) {
@@ -88,22 +118,69 @@ pub fn LinkSet.all(self) -> List<Link> {
 pub fn LinkSet.touching(self, ends: [Identifier]) -> List<Link> {
   claim every link: Link {
     result.has(link) == (@has(link) and (ends.has(link.first) or ends.has(link.second)))
+  } by {
+    if @has(link) { pair_has_a_leader(self, link) }
   }
 
   claim @is_oldest_first(result)
+
+  leaders = @leading_serials(ends).keys()
+  var found = Set<Serial>()
+  for at, leader in leaders {
+    invariant every serial: Serial {
+      found.has(serial)
+        == (@by_serial.get(serial) is some(link)
+          and any done in leaders[..at] { @by_serial.get(done)?.pair() == link.pair() })
+    }
+
+    found.extend(@by_pair[@by_serial[leader].pair()].all())
+  }
+
+  @oldest_first(found)
+}
+
+// Returns the leader of each pair that has an end among these identifiers, oldest first. It takes
+// no time for a pair's other links.
+pub fn LinkSet.leaders_touching(self, ends: [Identifier]) -> List<Link> {
+  claim every link: Link {
+    result.has(link) == (@is_leader(link) and (ends.has(link.first) or ends.has(link.second)))
+  }
+
+  // No pair is left out.
+  claim every link: Link {
+    if @has(link) and (ends.has(link.first) or ends.has(link.second)) {
+      any leader in result { leader.pair() == link.pair() }
+    }
+  } by {
+    pair_has_a_leader(self, link)
+  }
+
+  claim @is_oldest_first(result)
+
+  @oldest_first(@leading_serials(ends))
+}
+
+fn LinkSet.leading_serials(self, ends: [Identifier]) -> Set<Serial> {
+  claim every serial: Serial {
+    result.has(serial)
+      == (@by_serial.get(serial) is some(link)
+        and @is_leader(link)
+        and (ends.has(link.first) or ends.has(link.second)))
+  }
 
   var found = Set<Serial>()
   for at, end in ends {
     invariant every serial: Serial {
       found.has(serial)
         == (@by_serial.get(serial) is some(link)
+          and @is_leader(link)
           and (ends[..at].has(link.first) or ends[..at].has(link.second)))
     }
 
     if @by_end.get(end) is some(serials) { found.add_all(serials) }
   }
 
-  @oldest_first(found)
+  found
 }
 
 fn LinkSet.oldest_first(self, serials: Set<Serial>) -> List<Link> {
@@ -122,6 +199,8 @@ pub spec fn LinkSet.ends(self) -> [Identifier] {
   claim result.size == @end_count()
   claim every link: Link {
     if @has(link) { result.has(link.first) and result.has(link.second) }
+  } by {
+    pair_has_a_leader(self, link)
   }
 
   @by_end.keys()
@@ -167,6 +246,26 @@ pub spec fn keeps_order(before: LinkSet, after: LinkSet) -> Bool {
       after.is_older(one, other)
     }
   }
+}
+
+// Whether a link is here, and no older one links the same pair.
+pub spec fn LinkSet.is_leader(self, link: Link) -> Bool {
+  @serials.get(link) is some(serial) and is_first_of_pair(@by_serial, serial, link)
+}
+
+proof fn pair_has_a_leader(set: LinkSet, link: Link) {
+  require set.has(link)
+  claim any leader: Link { set.is_leader(leader) and leader.pair() == link.pair() }
+
+  prove set.by_pair.get(link.pair()) is some(sources)
+    and sources.has(set.serials[link])
+    and sources.oldest() is some(oldest)
+    and set.by_serial.get(oldest) is some(leader)
+    and set.is_leader(leader)
+}
+
+spec fn is_first_of_pair(by_serial: Map<Serial, Link>, serial: Serial, link: Link) -> Bool {
+  every other_serial, other in by_serial { other.pair() != link.pair() or serial <= other_serial }
 }
 
 spec fn is_listed(by_end: Map<Identifier, Set<Serial>>, end: Identifier, serial: Serial) -> Bool {

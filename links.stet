@@ -85,6 +85,8 @@ pub spec fn Link.touches(self, identifier: Identifier) -> Bool {
   @first == identifier or @second == identifier
 }
 
+internal fn Link.pair(self) -> (Identifier, Identifier) { (@first, @second) }
+
 internal fn Link.other_end(self, end: Identifier) -> read Identifier {
   claim if @touches(end) { @connects(end, result) }
 

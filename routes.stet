@@ -64,7 +64,7 @@ fn Routes.visit(edit self, links: LinkSet, here: Identifier) {
   }
 
   so_far = distance(@goal, @hops, here) else panic("only an identifier with a route is visited")
-  nearby = links.touching([here])
+  nearby = links.leaders_touching([here])
   for at, link in nearby {
     invariant @extends(old self) and @uses_only(links)
     invariant distance(@goal, @hops, here) == so_far and so_far <= @hops.size

@@ -46,7 +46,7 @@ fn placeholder() {
 // Many sources vouch for one pair, and then take it back.
 fn many_sources() {
   var table = Crosswalk.new()
-  links = List.filled_by(5000, n => Link(id(0, 0), id(1, 0), "invoice {n}"))
+  links = List.filled_by(100_000, n => Link(id(0, 0), id(1, 0), "invoice {n}"))
   for vouched in links { _ = table.assert_link(vouched) }
   for vouched in links { _ = table.withdraw(vouched) }
   check(table.rows().is_empty(), "no row is left")

@@ -113,15 +113,17 @@ fn numbered(number: u8) -> Identifier {
   identifier(Int(number) % system_count, Int(number) / system_count % value_count)
 }
 
+type Source = feed | audit | invoice | catalog
+
 // A withdrawal's number picks one of the links in the table.
-type Step = assert_link(u8, u8, Bool) | withdraw(u8)
+type Step = assert_link(u8, u8, Source) | withdraw(u8)
 
 fn run(steps: [Step]) {
   var table = Crosswalk.new(), model = Model {}
   for step in steps {
     match step {
-      :assert_link(one, other, is_audit) => {
-        link = Link(numbered(one), numbered(other), if is_audit { "audit" } else { "feed" })
+      :assert_link(one, other, source) => {
+        link = Link(numbered(one), numbered(other), source.name)
         model.assert_link(link)
         match table.assert_link(link) {
           :accepted => expect model.accepted.has(link)
@@ -153,6 +155,15 @@ test "the table agrees with the model over long runs" {
   var rng = random.new(each(0..10))
   run(List.filled_by(150, _ => {
     if rng.below(5) < 2 { return Step.withdraw(u8(rng.below(256))) }
-    Step.assert_link(u8(rng.below(256)), u8(rng.below(256)), rng.below(2) == 0)
+    Step.assert_link(u8(rng.below(256)), u8(rng.below(256)), Source.all[rng.below(2)])
+  }))
+}
+
+// These use only six identifiers, so that a pair often has several sources.
+test "the table agrees with the model when sources repeat each other" {
+  var rng = random.new(each(0..10))
+  run(List.filled_by(150, _ => {
+    if rng.below(3) == 0 { return Step.withdraw(u8(rng.below(256))) }
+    Step.assert_link(u8(rng.below(6)), u8(rng.below(6)), Source.all[rng.below(4)])
   }))
 }
