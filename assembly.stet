@@ -22,7 +22,7 @@ pub fn Assembly.new() -> Assembly {
 pub fn Assembly.blocks(self, link: Link) -> Bool {
   claim result == @partition.would_clash(link.first, link.second)
 
-  not @partition.clashes(link.first, link.second).is_empty()
+  @partition.has_clash(link.first, link.second)
 }
 
 pub fn Assembly.add(edit self, link: Link) {

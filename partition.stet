@@ -103,6 +103,34 @@ pub fn Partition.systems(self) -> Set<Text> {
   systems
 }
 
+// Whether two rows can't be joined. Unlike `clashes`, it copies nothing and stops at the first.
+pub fn Partition.has_clash(self, one: Identifier, other: Identifier) -> Bool {
+  claim result == @would_clash(one, other)
+
+  if @is_together(one, other) { return false }
+  if @row_size(one) < @row_size(other) {
+    @shares_a_system(one, other)
+  } else {
+    @shares_a_system(other, one)
+  }
+}
+
+fn Partition.shares_a_system(self, shorter: Identifier, longer: Identifier) -> Bool {
+  claim result == any left: Identifier, right: Identifier {
+    left.system == right.system and @is_together(shorter, left) and @is_together(longer, right)
+  }
+
+  row = @row_of.get(shorter) else return @has_system(longer, shorter.system)
+  @cells[row].any((system, _) => @has_system(longer, system))
+}
+
+fn Partition.has_system(self, identifier: Identifier, system: Str) -> Bool {
+  claim result
+    == any other: Identifier { other.system == system and @is_together(identifier, other) }
+
+  identifier.system == system or (@row_of.get(identifier) is some(row) and @cells[row].has(system))
+}
+
 // Returns the pairs that keep the rows of `one` and `other` from being joined, sorted by system.
 pub fn Partition.clashes(
   self,
