@@ -79,7 +79,8 @@ A table of 300,000 links between short identifiers takes about 430 MB.
 - Two identifiers share a row exactly when accepted links connect them. A translation's chain runs
   from the identifier to its translation, has only accepted links, and is as short as any that does.
 - A link is refused exactly when it would cause a clash. The refusal names every clashing pair once
-  and no other, sorted by system, each with an unbroken chain of accepted links and the refused one.
+  and no other, sorted by system, each with an unbroken chain of accepted links and the refused one,
+  which is as short as any such chain.
 - An asserted link is either accepted or held until it's withdrawn, and an accepted one is never
   pushed out. Asserting a link again changes nothing, and nor does a withdrawal that fails.
 - Every held link is blocked right now. Held links get in oldest first, and none stays held because
@@ -95,7 +96,7 @@ A table of 300,000 links between short identifiers takes about 430 MB.
 The proofs assume that Stet's standard library is right, and that memory doesn't run out.
 
 ## What's only tested
-- That a refusal's chains are the shortest, and which of two equally short chains is shown.
+- Which of two equally short chains is shown.
 - The printed forms, including the text of `UnknownLink`.
 - That files saved by an earlier version are still read. No format but JSON and bytes is tested.
 - How long calls take. test/costs.stet times translating, joining, explaining, refusing and

@@ -130,12 +130,14 @@ internal fn Chain.follow(edit self, take link: Link) {
 internal fn Chain.follow_backward(edit self, other: Chain) {
   proved require @end() == other.end()
   claim @start() == (old self).start() and @end() == other.start()
+  claim @links.size == old @links.size + other.links.size
   claim every link: Link {
     @links.has(link) == ((old @links).has(link) or other.links.has(link))
   }
 
   for at, next in reverse other.links {
     invariant @start() == (old self).start() and @end() == other.identifiers[at]
+    invariant @links.size == old @links.size + other.links.size - at
 
     @follow(next)
   }

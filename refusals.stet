@@ -2,6 +2,7 @@
 
 import ./assembly { Assembly }
 import ./links { Chain, Identifier, Link }
+import ./routes { Routes }
 
 // Two identifiers of one system that a link would put in the same row. The chain goes from `first`
 // to `second`, by way of the refused link. All its other links are accepted ones.
@@ -39,11 +40,13 @@ internal fn Refusal.of(link: Link, accepted: Assembly) -> Refusal? {
       clash.first == pairs[done].0
         and clash.second == pairs[done].1
         and clash.is_connected(link, accepted)
+        and is_shortest(clash.chain, link, accepted)
     }
 
     var chain = to_first.chain_from(first)
     chain.follow(link)
     chain.follow_backward(to_second.chain_from(second))
+    proof crossing_once_is_shortest(chain, link, accepted, to_first, to_second)
     clashes.push(Clash { first, second, chain })
   }
 
@@ -51,7 +54,7 @@ internal fn Refusal.of(link: Link, accepted: Assembly) -> Refusal? {
 }
 
 // Whether this names all of a link's clashes and no others, once each and sorted by system, and
-// shows what connects each.
+// shows a shortest chain that connects each.
 internal spec fn Refusal.explains(self, link: Link, accepted: Assembly) -> Bool {
   @link == link
     and @clashes.size > 0
@@ -59,6 +62,7 @@ internal spec fn Refusal.explains(self, link: Link, accepted: Assembly) -> Bool 
     and (every clash in @clashes {
       accepted.partition.is_clash(link.first, link.second, clash.first, clash.second)
         and clash.is_connected(link, accepted)
+        and is_shortest(clash.chain, link, accepted)
     })
     and every first: Identifier, second: Identifier {
       if accepted.partition.is_clash(link.first, link.second, first, second) {
@@ -71,5 +75,90 @@ spec fn Clash.is_connected(self, refused: Link, accepted: Assembly) -> Bool {
   @chain.start() == @first
     and @chain.end() == @second
     and @chain.links.has(refused)
-    and every link in @chain.links { link == refused or accepted.links.has(link) }
+    and uses_only(@chain, refused, accepted)
+}
+
+spec fn uses_only(chain: Chain, refused: Link, accepted: Assembly) -> Bool {
+  every link in chain.links { link == refused or accepted.links.has(link) }
+}
+
+// A detour would name links that play no part in the clash, which a user might then withdraw.
+spec fn is_shortest(chain: Chain, refused: Link, accepted: Assembly) -> Bool {
+  opaque
+
+  every other: Chain {
+    if other.start() == chain.start()
+        and other.end() == chain.end()
+        and uses_only(other, refused, accepted) {
+      chain.links.size <= other.links.size
+    }
+  }
+}
+
+proof fn crossing_once_is_shortest(
+  chain: Chain,
+  refused: Link,
+  accepted: Assembly,
+  to_first: Routes,
+  to_second: Routes,
+) {
+  require are_routes_to_ends(refused, accepted, to_first, to_second)
+  require accepted.partition.is_clash(refused.first, refused.second, chain.start(), chain.end())
+  require chain.links.size
+    == to_first.length_from(chain.start()) + 1 + to_second.length_from(chain.end())
+  claim is_shortest(chain, refused, accepted)
+
+  prove every other: Chain {
+    if other.start() == chain.start()
+        and other.end() == chain.end()
+        and uses_only(other, refused, accepted) {
+      chain.links.size <= other.links.size
+    }
+  } by {
+    every_tail_must_cross(other, 0, refused, accepted, to_first, to_second)
+  }
+}
+
+// A chain that ends in the second row can only get there from the first by the refused link, and
+// none of its links changes the length of a route by more than one.
+proof fn every_tail_must_cross(
+  chain: Chain,
+  at: Int,
+  refused: Link,
+  accepted: Assembly,
+  to_first: Routes,
+  to_second: Routes,
+) {
+  require are_routes_to_ends(refused, accepted, to_first, to_second)
+  require uses_only(chain, refused, accepted), 0 <= at <= chain.links.size
+  require accepted.partition.is_together(refused.second, chain.end())
+
+  spec here = chain.identifiers[at]
+  spec slack = chain.links.size - at - to_second.length_from(chain.end())
+
+  claim if accepted.partition.is_together(refused.second, here) {
+    slack >= -to_second.length_from(here)
+  } else {
+    accepted.partition.is_together(refused.first, here) and slack >= to_first.length_from(here) + 1
+  }
+
+  decreases chain.links.size - at
+
+  if at < chain.links.size {
+    every_tail_must_cross(chain, at + 1, refused, accepted, to_first, to_second)
+  }
+}
+
+// Whether a link's ends are in different rows, and these are the shortest routes within each.
+spec fn are_routes_to_ends(
+  link: Link,
+  accepted: Assembly,
+  to_first: Routes,
+  to_second: Routes,
+) -> Bool {
+  not accepted.partition.is_together(link.first, link.second)
+    and to_first.goal == link.first
+    and to_first.has_no_shortcut(accepted.links)
+    and to_second.goal == link.second
+    and to_second.has_no_shortcut(accepted.links)
 }
