@@ -31,7 +31,11 @@ pub type Outcome = accepted | held(Refusal)
 pub data UnknownLink { link: Link }
 
 pub UnknownLink is Shown {
-  fn text(self) -> Text { "can't withdraw {@link}, which isn't in the table" }
+  fn text(self) -> Text {
+    claim never panics
+
+    "can't withdraw {@link}, which isn't in the table"
+  }
 }
 
 pub type Crosswalk { accepted: Assembly, held: LinkSet }
@@ -41,6 +45,7 @@ pub type Crosswalk { accepted: Assembly, held: LinkSet }
   }
 
 pub fn Crosswalk.new() -> Crosswalk {
+  claim never panics
   claim every link: Link { not result.is_accepted(link) and not result.is_held(link) }
 
   Crosswalk { accepted: Assembly.new(), held: LinkSet.new() }
@@ -319,12 +324,22 @@ pub fn Crosswalk.systems(self) -> List<Text> {
 }
 
 pub fn Crosswalk.share_a_row(self, one: Identifier, other: Identifier) -> Bool {
+  claim never panics
+
   @accepted.partition.is_together(one, other)
 }
 
-pub fn Crosswalk.is_accepted(self, link: Link) -> Bool { @accepted.links.has(link) }
+pub fn Crosswalk.is_accepted(self, link: Link) -> Bool {
+  claim never panics
 
-pub fn Crosswalk.is_held(self, link: Link) -> Bool { @held.has(link) }
+  @accepted.links.has(link)
+}
+
+pub fn Crosswalk.is_held(self, link: Link) -> Bool {
+  claim never panics
+
+  @held.has(link)
+}
 
 // Returns the accepted links, in the order they were accepted.
 pub fn Crosswalk.accepted_links(self) -> List<Link> {

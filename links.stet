@@ -9,7 +9,11 @@ pub data Identifier { system: Text, value: Text }
 pub Identifier is Ordered
 
 pub Identifier is Shown {
-  fn text(self) -> Text { "{@system}:{@value}" }
+  fn text(self) -> Text {
+    claim never panics
+
+    "{@system}:{@value}"
+  }
 }
 
 // Formats write the two parts, and not the text, which is ambiguous if a part has a colon.
@@ -17,12 +21,14 @@ pub data WrittenIdentifier is Json, Bytes { system: Text, value: Text }
 
 pub Identifier is StandIn {
   fn stand_in(self) -> WrittenIdentifier {
+    claim never panics
     claim result.system == @system and result.value == @value
 
     WrittenIdentifier { system: @system, value: @value }
   }
 
   fn from_stand_in(take written: WrittenIdentifier) -> Identifier? {
+    claim never panics
     claim result == Identifier { system: old written.system, value: old written.value }
 
     Identifier(written.system, written.value)
@@ -30,6 +36,7 @@ pub Identifier is StandIn {
 }
 
 pub fn Identifier.new(take system: Text, take value: Text) -> Identifier {
+  claim never panics
   claim result.system == old system and result.value == old value
 
   Identifier { system, value }
@@ -45,7 +52,11 @@ pub type Link {
   claim not (@second < @first)
 
 pub Link is Shown {
-  fn text(self) -> Text { "{@first} = {@second} ({@source})" }
+  fn text(self) -> Text {
+    claim never panics
+
+    "{@first} = {@second} ({@source})"
+  }
 }
 
 // How a format writes a link. Its ends may be read in either order.
@@ -53,12 +64,14 @@ pub data WrittenLink is Json, Bytes { first: Identifier, second: Identifier, sou
 
 pub Link is StandIn {
   fn stand_in(self) -> WrittenLink {
+    claim never panics
     claim result.first == @first and result.second == @second and result.source == @source
 
     WrittenLink { first: @first, second: @second, source: @source }
   }
 
   fn from_stand_in(take written: WrittenLink) -> Link? {
+    claim never panics
     claim result is some(link)
       and link.connects(old written.first, old written.second)
       and link.source == old written.source
@@ -68,6 +81,7 @@ pub Link is StandIn {
 }
 
 pub fn Link.new(take one: Identifier, take other: Identifier, take source: Text) -> Link {
+  claim never panics
   claim result.connects(old one, old other) and result.source == old source
 
   if other < one {
@@ -101,6 +115,8 @@ pub type Chain { pub readonly identifiers: List<Identifier>, pub readonly links:
 
 pub Chain is Shown {
   fn text(self) -> Text {
+    claim never panics
+
     var text = "{@start()}"
     for at, link in @links { text.add(" -[{link.source}]- {@identifiers[at + 1]}") }
     text
@@ -111,9 +127,17 @@ internal fn Chain.starting_at(take start: Identifier) -> Chain {
   Chain { identifiers: [start], links: [] }
 }
 
-pub fn Chain.start(self) -> read Identifier { @identifiers[0] }
+pub fn Chain.start(self) -> read Identifier {
+  claim never panics
 
-pub fn Chain.end(self) -> read Identifier { @identifiers[@links.size] }
+  @identifiers[0]
+}
+
+pub fn Chain.end(self) -> read Identifier {
+  claim never panics
+
+  @identifiers[@links.size]
+}
 
 // Makes the chain one link longer.
 internal fn Chain.follow(edit self, take link: Link) {

@@ -12,11 +12,17 @@ pub data Clash { first: Identifier, second: Identifier, chain: Chain }
 pub data Refusal { link: Link, clashes: List<Clash> }
 
 pub Clash is Shown {
-  fn text(self) -> Text { "{@first} clashes with {@second}: {@chain}" }
+  fn text(self) -> Text {
+    claim never panics
+
+    "{@first} clashes with {@second}: {@chain}"
+  }
 }
 
 pub Refusal is Shown {
   fn text(self) -> Text {
+    claim never panics
+
     var text = "refused {@link}"
     for clash in @clashes { text.add("\n  {clash}") }
     text

@@ -13,7 +13,11 @@ pub type Row { pub readonly identifiers: List<Identifier> }
   claim every at in 1..@identifiers.size { @identifiers[at - 1].system < @identifiers[at].system }
 
 pub Row is Shown {
-  fn text(self) -> Text { @identifiers.map(identifier => "{identifier}").join(", ") }
+  fn text(self) -> Text {
+    claim never panics
+
+    @identifiers.map(identifier => "{identifier}").join(", ")
+  }
 }
 
 internal fn Row.of(identifier: Identifier, partition: Partition) -> Row {
@@ -28,6 +32,7 @@ internal fn Row.of(identifier: Identifier, partition: Partition) -> Row {
 
 // Returns the value in a system's column, or none if it's blank.
 pub fn Row.get(self, system: Str) -> Str? {
+  claim never panics
   claim every identifier in @identifiers {
     if identifier.system == system { result == identifier.value }
   }
