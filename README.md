@@ -90,7 +90,7 @@ A table of 300,000 links between short identifiers takes about 430 MB.
 - Systems, values and sources are kept and compared exactly, and a link has no direction.
 - A list of links that's written as JSON or as bytes reads back unchanged. Asserting a table's
   accepted and then its held links in a new table gives the same links, order and rows.
-- A join moves the shorter row, and a withdrawal retries only links that touch the withdrawn link's row.
+- A join moves the identifiers of the shorter row, and no others.
 - Every call ends, and none panics until a table runs out of numbers, as described below.
 
 The proofs assume that Stet's standard library is right, and that memory doesn't run out.
@@ -99,6 +99,8 @@ The proofs assume that Stet's standard library is right, and that memory doesn't
 - Which of two equally short chains is shown.
 - The printed forms, including the text of `UnknownLink`.
 - That files saved by an earlier version are still read. No format but JSON and bytes is tested.
+- That a withdrawal spends no time on held links that don't touch its row. Its retry loop is proved
+  to leave them alone, but no claim stops other code from reading them.
 - How long calls take. test/costs.stet times translating, joining, explaining, refusing and
   withdrawing in a small table and in one 200 times its size. It fails if a call is ten times slower
   than the costs above allow, so it won't notice a small slowdown, or one that's the same at each size.

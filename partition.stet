@@ -201,6 +201,11 @@ fn Partition.move_row(edit self, from: Identifier, to: Identifier) {
   claim is_joined(old self, self, from, to)
   claim every other, _ in @row_of { (old @row_of).has(other) or other == from or other == to }
 
+  // Nothing moves but the row of `from`.
+  claim every other, row in old @row_of {
+    (old self).is_together(from, other) or @row_of.get(other) == row
+  }
+
   source = @store(from)
   target = @store(to)
   prove every system, _ in @cells[source] { not @cells[target].has(system) }
