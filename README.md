@@ -63,7 +63,8 @@ identifiers, `first` and `second`, and the `chain` that connects them through th
 ## Speed
 `translate` takes constant time. Joining two rows takes time for the shorter one. An explanation or a
 refusal reads one link for each linked pair in the rows involved, however many sources the pair has,
-and a refusal then builds a chain for each clash.
+and a refusal then builds a chain for each clash. That's slow only for very wide rows: two chains of
+1,000 systems that clash in each take about half a second and 300 MB.
 
 Withdrawing a link takes nearly constant time on average if it's held, or if another source links the
 same pair. Withdrawing any other reads the pairs of its row, and retries each held link that touches
