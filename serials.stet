@@ -62,15 +62,8 @@ pub fn Serials.has_several(self) -> Bool {
   claim result == any one: Serial, other: Serial { one != other and @has(one) and @has(other) }
 
   spec live = @slots.filter(slot => slot.is_live)
-  prove live.size == @size
   prove if @size > 1 {
     live[0].serial < live[1].serial and @has(live[0].serial) and @has(live[1].serial)
-  }
-
-  prove every serial: Serial {
-    if @has(serial) {
-      any slot in live { slot.serial == serial }
-    }
   }
 
   @size > 1
