@@ -1,27 +1,7 @@
 # Notes
 
 ## Open questions about the spec
-- **Is a link between two identifiers of one system held, though it can never be accepted?** The
-  spec says that refused links are held, so it is. It stays held until it's withdrawn. The
-  alternative is to reject it outright.
-- **Does withdrawing a link withdraw it for every source?** No. The same pair from two sources is
-  two links, and the pair stays joined until both are withdrawn. The alternative is a call that
-  withdraws a pair.
-- **Does an old held link outrank a newer accepted one?** No. An accepted link stays accepted until
-  it's withdrawn. Age only orders the held links among themselves. So a held link can stay held
-  after its first blocker has gone, because of a link that came later. The alternative is to push
-  that one out.
-- **Should a refusal name every link that connects a clash, or one chain?** It names one shortest
-  chain. If another source or another path connects the same identifiers, I only learn of it after
-  withdrawing a link that was named. The alternative is to list them all, which may be thousands.
-- **Should printed forms quote odd text?** They print each part as it is. So system `a:b` with value
-  `c` looks like system `a` with value `b:c`, and a source with a line break can add what looks like
-  a clash to a printed refusal. Fields and saved links are exact. The alternative is to quote such parts.
-- **Should many links be withdrawn in one call?** Each withdrawal retries the links that it blocked,
-  as the spec says. So withdrawing 8,000 links that compete for one identifier, oldest first, makes
-  32 million retries. A call that removed them all and then retried once would be fast.
-- **Should a refusal, a chain or a row be writable as JSON?** Only identifiers and links are, so a
-  caller copies the others' fields to its own record. Giving them a format would fix their layout.
+None.
 
 ## Rules that must always hold
 1. No row holds two identifiers from one system, and no identifier is in two rows.
@@ -30,11 +10,38 @@
    those links.
 4. A link is refused only for a real clash, and the refusal names the clashing identifiers and the
    links that connect them.
-5. A link that I asserted is either accepted or held until I withdraw it.
+5. A link that I asserted is either accepted or held until I withdraw it, by name or by reloading
+   its source without it.
 6. No link stays held once nothing blocks it, and held links are retried oldest first.
 7. A table that I save and restore has the same links, spelled the same way and in the same order.
+8. If I take a report's old rows out of my copy of the rows and put its new rows in, I have exactly
+   the table's rows. No row is in both lists.
+9. A call that fails changes nothing.
+10. After a reload that succeeds, the source's links are exactly the feed, other sources have lost
+    none, and repeating it changes nothing.
 
 ## Other rules
+- A link between two identifiers of one system is held until it's withdrawn, though it can never be
+  accepted.
+- Each source has its own link, so a pair stays joined until every source's link is withdrawn.
+- A held link never displaces an accepted one that wasn't withdrawn, however much older it is.
+- A refusal shows one shortest chain for each clash. Another source or path only shows once a link
+  of that chain is withdrawn.
+- Printed forms aren't quoted, so they're for reading and not for parsing.
+- Only identifiers and links have a saved form.
+- Revising is the way to withdraw many links. It withdraws them all, then retries the held links
+  oldest first, and then makes its assertions in order. A repeat in a list counts once, where it
+  first appears, and a link in both lists is asserted anew. It fails on the first link to withdraw
+  that the table lacks.
+- A source's links are listed with the accepted ones first, in the order accepted, and then the held
+  ones, oldest first.
+- A reload withdraws the source's links that the feed lacks, and asserts the feed, so links in both
+  keep their age. It fails on the first link of another source, or else if it would withdraw more
+  links than the caller's limit.
+- Giving way withdraws a source's listed links and asserts them again. Nothing is remembered.
+- A report compares only the table before the call with the table after it.
+- Those calls take time for the links named or belonging to the source, their rows and the held
+  links that touch those rows, and not for the rest of the table.
 - An identifier that no accepted link joins to another is in a row by itself, which `rows()` leaves
   out. In its own system any identifier translates to itself, by a chain with no links.
 - A link from an identifier to itself is accepted, and changes no row.
