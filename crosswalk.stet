@@ -359,6 +359,27 @@ pub fn Crosswalk.held_links(self) -> List<Link> {
   @held.all()
 }
 
+// Returns a source's accepted links in the order they were accepted, and then its held links,
+// oldest first.
+pub fn Crosswalk.links_from(self, source: Str) -> List<Link> {
+  claim never panics
+  claim every link: Link { result.has(link) == (@has(link) and link.source == source) }
+  claim every later in 0..result.size {
+    every earlier in 0..later { @is_ahead(result[earlier], result[later]) }
+  }
+
+  @accepted.links.from_source(source) + @held.from_source(source)
+}
+
+internal fn Crosswalk.has(self, link: Link) -> Bool { @is_accepted(link) or @is_held(link) }
+
+// Whether `one` comes before `other` in the accepted links followed by the held ones.
+spec fn Crosswalk.is_ahead(self, one: Link, other: Link) -> Bool {
+  @accepted.links.is_older(one, other)
+    or (@is_accepted(one) and @is_held(other))
+    or @held.is_older(one, other)
+}
+
 // Whether each link of this table stands the same way in `whole`, and they're in the same order.
 internal spec fn Crosswalk.is_part_of(self, whole: Crosswalk) -> Bool {
   keeps_order(@accepted.links, whole.accepted.links)

@@ -1,4 +1,4 @@
-// A set of links that remembers the order they were added in, and finds them by their ends.
+// A set of links that remembers the order they were added in, and finds them by end or source.
 //
 // Any number of sources may link one pair of identifiers. The oldest of those links leads the pair,
 // and stands for the rest wherever it only matters what's connected.
@@ -12,6 +12,7 @@ pub type LinkSet {
   by_serial: Map<Serial, Link>,
   by_pair: Map<(Identifier, Identifier), Serials>,
   by_end: Map<Identifier, Set<Serial>>,  // Only the links that lead their pairs.
+  by_source: Map<Text, Serials>,
   next_serial: Serial,
 }
   claim every link, serial in @serials { @by_serial.get(serial) == link }
@@ -21,6 +22,11 @@ pub type LinkSet {
       == (@by_serial.get(serial) is some(link) and link.pair() == pair)
   }
   claim every _, sources in @by_pair { sources.is_below(@next_serial) }
+  claim every source: Text, serial: Serial {
+    (@by_source.get(source) is some(given) and given.has(serial))
+      == (@by_serial.get(serial) is some(link) and link.source == source)
+  }
+  claim every _, given in @by_source { given.is_below(@next_serial) }
   claim every end: Identifier, serial: Serial {
     is_listed(@by_end, end, serial)
       == (@by_serial.get(serial) is some(link)
@@ -31,7 +37,14 @@ pub type LinkSet {
 pub fn LinkSet.new() -> LinkSet {
   claim every link: Link { not result.has(link) }
 
-  LinkSet { serials: Map(), by_serial: Map(), by_pair: Map(), by_end: Map(), next_serial: 0 }
+  LinkSet {
+    serials: Map(),
+    by_serial: Map(),
+    by_pair: Map(),
+    by_end: Map(),
+    by_source: Map(),
+    next_serial: 0,
+  }
 }
 
 pub fn LinkSet.has(self, link: Link) -> Bool { @serials.has(link) }
@@ -60,6 +73,7 @@ pub fn LinkSet.add(edit self, link: Link) {
   @next_serial = next_number(serial)
   @serials[link] = serial
   @by_serial[serial] = link
+  @by_source.get_or_insert(link.source, Serials.new()).push(serial)
   edit sources = @by_pair.get_or_insert(link.pair(), Serials.new())
   if sources.oldest() is none { list(edit @by_end, link, serial) }
   sources.push(serial)
@@ -73,6 +87,10 @@ pub fn LinkSet.remove(edit self, link: Link) {
   @by_serial.swap_remove(serial)
   unlist(edit @by_end, link.first, serial)
   unlist(edit @by_end, link.second, serial)
+
+  edit given = @by_source[link.source]
+  given.remove(serial)
+  if given.oldest() is none { @by_source.swap_remove(link.source) }
 
   pair = link.pair()
   @by_pair[pair].remove(serial)
@@ -112,6 +130,15 @@ pub fn LinkSet.all(self) -> List<Link> {
   claim @is_oldest_first(result)
 
   @oldest_first(Set.of(@by_serial.keys()))
+}
+
+// Returns a source's links, oldest first.
+pub fn LinkSet.from_source(self, source: Str) -> List<Link> {
+  claim every link: Link { result.has(link) == (@has(link) and link.source == source) }
+  claim @is_oldest_first(result)
+
+  given = @by_source.get(source) else return []
+  @oldest_first(Set.of(given.all()))
 }
 
 // Returns the links that have an end among these identifiers, oldest first.

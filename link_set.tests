@@ -44,5 +44,5 @@ test "nothing is left of a removed link" {
   set.remove(circular)
   set.remove(feed)
   expect set.serials.is_empty() and set.by_serial.is_empty() and set.by_end.is_empty()
-  expect set.by_pair.is_empty()
+  expect set.by_pair.is_empty() and set.by_source.is_empty()
 }

@@ -16,3 +16,15 @@ test "an identifier that no accepted link joins to another isn't listed" {
   expect table.systems() == ["a", "b"] and table.rows() == [table.row(id("a:1"))]
   expect table.row(id("c:1")).identifiers == [id("c:1")]
 }
+
+test "a source's links are listed with the accepted ones first, each kind in its order" {
+  blocker = link("a:1", "b:1", "audit")
+  released = link("a:1", "b:2")
+  older = link("a:1", "b:4")
+  newer = link("a:1", "b:3")
+  accepted = link("a:5", "b:5")
+  var table = table_of([blocker, released, older, newer, accepted])
+  _ = table.withdraw(blocker)
+  expect table.links_from("feed") == [accepted, released, older, newer]
+  expect table.links_from(each("audit", "Feed", "")).is_empty()
+}

@@ -45,6 +45,10 @@ fn Model.withdraw(edit self, link: Link) -> List<Link> {
   waiting.filter(other => @accepted.has(other))
 }
 
+fn Model.links_from(self, source: Str) -> List<Link> {
+  (@accepted + @held).filter(link => link.source == source)
+}
+
 fn expect_chain(chain: Chain, start: Identifier, end: Identifier, links: [Link]) {
   expect chain.identifiers.first() == start and chain.identifiers.last() == end
   expect chain.links.size == distances(links, start)[end]
@@ -68,6 +72,10 @@ fn expect_same(table: Crosswalk, model: Model) {
   expect table.accepted_links() == model.accepted and table.held_links() == model.held
   for link in model.held {
     expect_refusal(table.refusal(link) else panic("a held link has a refusal"), link, model)
+  }
+
+  for source in Source.all {
+    expect table.links_from(source.name) == model.links_from(source.name)
   }
 
   var rows = Set<List<Identifier>>(), systems = Set<Text>()
