@@ -40,21 +40,35 @@ pub fn Assembly.add(edit self, link: Link) {
   proof join_holds_together(old @partition, old @links, @partition, @links, link)
 }
 
-// Removes a link, and rebuilds its row from the links that remain, which may leave it in two parts.
-pub fn Assembly.remove(edit self, link: Link) {
+// Removes links, and then rebuilds their rows from the links that remain, which may leave them in
+// parts. Returns the identifiers that those rows had, once each.
+pub fn Assembly.remove(edit self, removed: [Link]) -> List<Identifier> {
   claim every other: Link {
-    @links.has(other) == (other != link and (old @links).has(other))
+    @links.has(other) == (not removed.has(other) and (old @links).has(other))
   }
 
-  claim only_splits(old @partition, @partition, link.first)
+  claim only_splits(old @partition, @partition, result)
+  claim every member in result {
+    any link in removed { (old @partition).is_together(link.first, member) }
+  }
+
   claim keeps_order(old @links, @links)
 
-  members = @partition.members(link.first)
-  @links.remove(link)
-  @partition.dissolve(link.first)
+  var members = List<Identifier>()
+  for link in removed {
+    @links.remove(link)
+    row = @partition.members(link.first)
+
+    // An identifier that's alone has no row to rebuild, or its row is listed already.
+    if row.size > 1 {
+      @partition.dissolve(link.first)
+      members.append(row)
+    }
+  }
+
   remaining = @links.leaders_touching(members)
   for at, kept in remaining {
-    invariant only_splits(old @partition, @partition, link.first)
+    invariant only_splits(old @partition, @partition, members)
     invariant is_held_together(@partition, @links) and @partition.stores_only_joined()
     invariant every done in remaining[..at] { @partition.is_together(done.first, done.second) }
 
@@ -62,6 +76,8 @@ pub fn Assembly.remove(edit self, link: Link) {
     @partition.join(kept.first, kept.second)
     proof join_holds_together(before, @links, @partition, @links, kept)
   }
+
+  members
 }
 
 // Removes a link whose pair another source still links, which changes no row.
@@ -117,11 +133,15 @@ proof fn stays_in_row(fewer: Assembly, more: Assembly, one: Identifier, other: I
   prove not is_crossed(fewer.partition, fewer.links, one, side)
 }
 
-// Whether `after` is `before`, except that the row of `member` may have come apart.
-pub spec fn only_splits(before: Partition, after: Partition, member: Identifier) -> Bool {
+// Whether `after` is `before`, except that the rows that `members` make up may have come apart.
+pub spec fn only_splits(before: Partition, after: Partition, members: [Identifier]) -> Bool {
   every one: Identifier, other: Identifier {
-    if before.is_together(member, one) {
-      before.is_together(one, other) or not after.is_together(one, other)
+    if members.has(one) {
+      if before.is_together(one, other) {
+        members.has(other)
+      } else {
+        not after.is_together(one, other)
+      }
     } else {
       after.is_together(one, other) == before.is_together(one, other)
     }

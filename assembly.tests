@@ -12,3 +12,12 @@ test "accepted links make a row, which blocks a second identifier of its systems
   expect assembly.blocks(Link(Identifier("warehouse", "W2"), supplied, "audit"))
   expect not assembly.blocks(Link(bin, supplied, "audit"))
 }
+
+test "a row that loses several links is rebuilt once, from those that remain" {
+  audit = Link(bin, supplied, "audit")
+  var assembly = Assembly.new()
+  for link in [feed, invoice, audit] { assembly.add(link) }
+  expect assembly.remove([feed, invoice]).sorted() == [sku, supplied, bin]
+  expect assembly.links.all() == [audit]
+  expect assembly.partition.members(bin).sorted() == [supplied, bin]
+}

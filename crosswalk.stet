@@ -141,8 +141,8 @@ pub fn Crosswalk.withdraw(edit self, link: Link) -> List<Link> fails UnknownLink
     return []
   }
 
-  candidates = @held.touching(@accepted.partition.members(link.first))
-  @accepted.remove(link)
+  members = @accepted.remove([link])
+  candidates = @held.touching(members)
 
   // Only this link's row can come apart, so a held link with no end in it is still blocked.
   prove every waiting: Link {
