@@ -9,12 +9,15 @@ pub module
 must only panic explicitly
 must terminate
 
+part revisions
+
 import ./assembly { Assembly, fewer_links_join_less }
 import ./counters { next_number }
 import ./link_set { LinkSet, adding_extends_the_end, keeps_order }
 import ./links
 import ./partition { is_joined }
 import ./refusals
+import ./reports
 import ./routes { no_chain_is_shorter }
 import ./rows
 
@@ -24,6 +27,7 @@ pub type Chain = links.Chain
 pub type Row = rows.Row
 pub type Clash = refusals.Clash
 pub type Refusal = refusals.Refusal
+pub type Report = reports.Report
 
 pub type Outcome = accepted | held(Refusal)
 

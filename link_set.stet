@@ -132,6 +132,14 @@ pub fn LinkSet.all(self) -> List<Link> {
   @oldest_first(Set.of(@by_serial.keys()))
 }
 
+// Returns those of some links that are here, once each and oldest first.
+pub fn LinkSet.among(self, links: [Link]) -> List<Link> {
+  claim every link: Link { result.has(link) == (@has(link) and links.has(link)) }
+  claim @is_oldest_first(result)
+
+  @oldest_first(Set.of(links.filter_map(link => @serials.get(link))))
+}
+
 // Returns a source's links, oldest first.
 pub fn LinkSet.from_source(self, source: Str) -> List<Link> {
   claim every link: Link { result.has(link) == (@has(link) and link.source == source) }

@@ -1,7 +1,7 @@
 // Compares the table with a slow one that's written from the spec's words. The model keeps nothing
 // but two lists of links, and retries every held link after every withdrawal.
 
-import crosswalk { Chain, Crosswalk, Identifier, Link, Refusal }
+import crosswalk { Chain, Crosswalk, Identifier, Link, Refusal, Report, UnknownLink }
 import random
 import ./helpers { table_of }
 
@@ -45,6 +45,12 @@ fn Model.withdraw(edit self, link: Link) -> List<Link> {
   waiting.filter(other => @accepted.has(other))
 }
 
+fn Model.revise(edit self, withdrawals: [Link], assertions: [Link]) {
+  @accepted.retain(link => not withdrawals.has(link))
+  waiting = replace(edit @held, []).filter(link => not withdrawals.has(link))
+  for link in waiting + assertions { @assert_link(link) }
+}
+
 fn Model.links_from(self, source: Str) -> List<Link> {
   (@accepted + @held).filter(link => link.source == source)
 }
@@ -65,6 +71,14 @@ fn expect_refusal(refusal: Refusal, link: Link, model: Model) {
     expect clash.first.system == clash.second.system
     expect_chain(clash.chain, clash.first, clash.second, model.accepted + [link])
   }
+}
+
+fn expect_report(report: Report, before: Model, after: Model) {
+  expect report.gained == after.accepted.filter(link => not before.accepted.has(link))
+  expect report.lost == before.accepted.filter(link => not after.accepted.has(link))
+  expect report.newly_held.map(refusal => refusal.link)
+    == after.held.filter(link => not before.held.has(link))
+  for refusal in report.newly_held { expect_refusal(refusal, refusal.link, after) }
 }
 
 // Compares all that a caller can read.
@@ -123,8 +137,29 @@ fn numbered(number: u8) -> Identifier {
 
 type Source = feed | audit | invoice | catalog
 
+// A link for a list. A known one's number picks one of the links in the table.
+type Choice = known(u8) | made_up(u8, u8, Source)
+
+fn chosen(choices: [Choice], known: [Link]) -> List<Link> {
+  choices.filter_map(choice => match choice {
+    :known(pick) => if known.is_empty() { none } else { known[Int(pick) % known.size] }
+    :made_up(one, other, source) => Link(numbered(one), numbered(other), source.name)
+  })
+}
+
 // A withdrawal's number picks one of the links in the table.
-type Step = assert_link(u8, u8, Source) | withdraw(u8)
+type Step = assert_link(u8, u8, Source) | withdraw(u8) | revise(List<Choice>, List<Choice>)
+
+fn run_revision(edit table: Crosswalk, edit model: Model, withdrawals: [Link], assertions: [Link]) {
+  before = copy model
+  if withdrawals.first_where(link => not (before.accepted + before.held).has(link)) is some(link) {
+    expect table.revise(withdrawals, assertions) fails UnknownLink { link }
+    return
+  }
+
+  model.revise(withdrawals, assertions)
+  expect_report(table.revise(withdrawals, assertions), before, model)
+}
 
 fn run(steps: [Step]) {
   var table = Crosswalk.new(), model = Model {}
@@ -143,6 +178,10 @@ fn run(steps: [Step]) {
         if links.is_empty() { continue }
         link = links[Int(pick) % links.size]
         expect table.withdraw(link) == model.withdraw(link)
+      }
+      :revise(withdrawals, assertions) => {
+        links = model.accepted + model.held
+        run_revision(edit table, edit model, chosen(withdrawals, links), chosen(assertions, links))
       }
     }
 
@@ -173,5 +212,22 @@ test "the table agrees with the model when sources repeat each other" {
   run(List.filled_by(150, _ => {
     if rng.below(3) == 0 { return Step.withdraw(u8(rng.below(256))) }
     Step.assert_link(u8(rng.below(6)), u8(rng.below(6)), Source.all[rng.below(4)])
+  }))
+}
+
+// Draws up to seven links, of which about `made_up` in 20 are made up from the first `ends`
+// numbers.
+fn random_choices(edit rng: random.Rng, made_up: Int, ends: Int) -> List<Choice> {
+  List.filled_by(rng.below(8), _ => {
+    if rng.below(20) >= made_up { return Choice.known(u8(rng.below(256))) }
+    Choice.made_up(u8(rng.below(ends)), u8(rng.below(ends)), Source.all[rng.below(3)])
+  })
+}
+
+test "the table agrees with the model over long runs of revisions" {
+  var rng = random.new(each(0..6))
+  ends = each(7, 256)
+  run(List.filled_by(60, _ => {
+    Step.revise(random_choices(edit rng, 1, ends), random_choices(edit rng, 16, ends))
   }))
 }

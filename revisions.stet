@@ -1,0 +1,53 @@
+// The calls that change many links in one step, and report what changed.
+
+part of crosswalk
+
+// Withdraws some links, retries the held links that remain, oldest first, and then asserts others
+// in order. A link that's in both lists is asserted anew. It fails on the first link to withdraw
+// that the table doesn't have.
+pub fn Crosswalk.revise(edit self, withdrawals: [Link], assertions: [Link]) -> Report
+    fails UnknownLink {
+  if withdrawals.first_where(link => not @has(link)) is some(link) { fail UnknownLink { link } }
+  @apply(withdrawals, assertions)
+}
+
+fn Crosswalk.apply(edit self, withdrawals: [Link], assertions: [Link]) -> Report {
+  were_accepted = @accepted.links.among(withdrawals)
+  were_not_accepted = assertions.filter(link => not @is_accepted(link))
+  were_not_held = assertions.filter(link => not @is_held(link))
+
+  released = @withdraw_all(withdrawals)
+  @assert_all(assertions)
+
+  Report {
+    gained: @accepted.links.among(released + were_not_accepted),
+    lost: were_accepted.filter(link => not @is_accepted(link)),
+    newly_held: @held.among(were_not_held)
+      .map(link => @refusal(link) else panic("a held link is blocked")),
+  }
+}
+
+// Returns the held links that get in once all the withdrawals have gone.
+fn Crosswalk.withdraw_all(edit self, withdrawals: [Link]) -> List<Link> {
+  leaving = withdrawals.filter(link => @is_accepted(link))
+  for link in withdrawals { @held.remove(link) }
+  members = @accepted.remove(leaving)
+
+  var released = List<Link>()
+  for candidate in @held.touching(members) {
+    if @accepted.blocks(candidate) { continue }
+    @held.remove(candidate)
+    @accepted.add(candidate)
+    released.push(candidate)
+  }
+
+  released
+}
+
+// Unlike `assert_link`, this explains nothing, since a later link may change a refusal.
+fn Crosswalk.assert_all(edit self, assertions: [Link]) {
+  for link in assertions {
+    if @has(link) { continue }
+    if @accepted.blocks(link) { @held.add(link) } else { @accepted.add(link) }
+  }
+}
