@@ -17,9 +17,9 @@ import ./link_set { LinkSet, adding_extends_the_end, keeps_order }
 import ./links
 import ./partition { is_joined }
 import ./refusals
-import ./reports
+import ./reports { RowCopies }
 import ./routes { no_chain_is_shorter }
-import ./rows
+import ./rows { sorted_rows }
 
 pub type Identifier = links.Identifier
 pub type Link = links.Link
@@ -309,9 +309,7 @@ pub fn Crosswalk.rows(self) -> List<Row> {
 
   claim every at in 1..result.size { result[at - 1].identifiers[0] < result[at].identifiers[0] }
 
-  var listed = @accepted.partition.representatives().map(identifier => @row(identifier))
-  listed.sort_by(row => (row.identifiers[0].system[..], row.identifiers[0].value[..]))
-  listed
+  sorted_rows(@accepted.partition.representatives().map(identifier => @row(identifier)))
 }
 
 // Returns the table's columns, which are the systems that appear in `rows`, sorted.

@@ -16,28 +16,33 @@ fn Crosswalk.apply(edit self, withdrawals: [Link], assertions: [Link]) -> Report
   were_not_accepted = assertions.filter(link => not @is_accepted(link))
   were_not_held = assertions.filter(link => not @is_held(link))
 
-  released = @withdraw_all(withdrawals)
-  @assert_all(assertions)
+  var copies = RowCopies.new()
+  released = @withdraw_all(withdrawals, edit copies)
+  @assert_all(assertions, edit copies)
+  (old_rows, new_rows) = copies.compare(@accepted.partition)
 
   Report {
     gained: @accepted.links.among(released + were_not_accepted),
     lost: were_accepted.filter(link => not @is_accepted(link)),
     newly_held: @held.among(were_not_held)
       .map(link => @refusal(link) else panic("a held link is blocked")),
+    old_rows,
+    new_rows,
   }
 }
 
 // Returns the held links that get in once all the withdrawals have gone.
-fn Crosswalk.withdraw_all(edit self, withdrawals: [Link]) -> List<Link> {
+fn Crosswalk.withdraw_all(edit self, withdrawals: [Link], edit copies: RowCopies) -> List<Link> {
   leaving = withdrawals.filter(link => @is_accepted(link))
   for link in withdrawals { @held.remove(link) }
+  for link in leaving { copies.add(link.first, @accepted.partition) }
   members = @accepted.remove(leaving)
 
   var released = List<Link>()
   for candidate in @held.touching(members) {
     if @accepted.blocks(candidate) { continue }
     @held.remove(candidate)
-    @accepted.add(candidate)
+    accept(edit @accepted, candidate, edit copies)
     released.push(candidate)
   }
 
@@ -45,9 +50,15 @@ fn Crosswalk.withdraw_all(edit self, withdrawals: [Link]) -> List<Link> {
 }
 
 // Unlike `assert_link`, this explains nothing, since a later link may change a refusal.
-fn Crosswalk.assert_all(edit self, assertions: [Link]) {
+fn Crosswalk.assert_all(edit self, assertions: [Link], edit copies: RowCopies) {
   for link in assertions {
     if @has(link) { continue }
-    if @accepted.blocks(link) { @held.add(link) } else { @accepted.add(link) }
+    if @accepted.blocks(link) { @held.add(link) } else { accept(edit @accepted, link, edit copies) }
   }
+}
+
+fn accept(edit accepted: Assembly, link: Link, edit copies: RowCopies) {
+  copies.add(link.first, accepted.partition)
+  copies.add(link.second, accepted.partition)
+  accepted.add(link)
 }

@@ -30,6 +30,12 @@ internal fn Row.of(identifier: Identifier, partition: Partition) -> Row {
   Row { identifiers }
 }
 
+// Sorts rows by their first identifiers.
+internal fn sorted_rows(take rows: List<Row>) -> List<Row> {
+  rows.sort_by(row => (row.identifiers[0].system[..], row.identifiers[0].value[..]))
+  rows
+}
+
 // Returns the value in a system's column, or none if it's blank.
 pub fn Row.get(self, system: Str) -> Str? {
   claim never panics

@@ -1,6 +1,6 @@
-// Short ways to write identifiers, links and tables.
+// Short ways to write identifiers, links, tables and reports.
 
-import crosswalk { Crosswalk, Identifier, Link }
+import crosswalk { Crosswalk, Identifier, Link, Report }
 
 // Reads "system:value".
 pub fn id(text: Str) -> Identifier {
@@ -14,4 +14,25 @@ pub fn table_of(links: [Link]) -> Crosswalk {
   var table = Crosswalk.new()
   for each_link in links { _ = table.assert_link(each_link) }
   table
+}
+
+// A report with its rows as they're printed, and each newly held link with its clashing pairs.
+pub data Summary {
+  gained: List<Link> = [],
+  lost: List<Link> = [],
+  newly_held: List<(Link, List<Text>)> = [],
+  old_rows: List<Text> = [],
+  new_rows: List<Text> = [],
+}
+
+pub fn summary(report: Report) -> Summary {
+  Summary {
+    gained: report.gained,
+    lost: report.lost,
+    newly_held: report.newly_held.map(refusal => {
+      (refusal.link, refusal.clashes.map(clash => "{clash.first} with {clash.second}"))
+    }),
+    old_rows: report.old_rows.map(row => "{row}"),
+    new_rows: report.new_rows.map(row => "{row}"),
+  }
 }

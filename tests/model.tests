@@ -27,6 +27,10 @@ fn Model.row(self, identifier: Identifier) -> List<Identifier> {
   distances(@accepted, identifier).keys().sorted()
 }
 
+fn Model.rows(self) -> List<List<Identifier>> {
+  Set.of(@accepted.map(link => @row(link.first))).keys().filter(row => row.size > 1).sorted()
+}
+
 // Returns the identifiers that would share both a row and a system if the link were accepted.
 fn Model.clashing(self, link: Link) -> List<Identifier> {
   row = distances(@accepted + [link], link.first).keys().sorted()
@@ -79,6 +83,13 @@ fn expect_report(report: Report, before: Model, after: Model) {
   expect report.newly_held.map(refusal => refusal.link)
     == after.held.filter(link => not before.held.has(link))
   for refusal in report.newly_held { expect_refusal(refusal, refusal.link, after) }
+
+  old_rows = before.rows()
+  new_rows = after.rows()
+  expect report.old_rows.map(row => row.identifiers)
+    == old_rows.filter(row => not new_rows.has(row))
+  expect report.new_rows.map(row => row.identifiers)
+    == new_rows.filter(row => not old_rows.has(row))
 }
 
 // Compares all that a caller can read.

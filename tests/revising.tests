@@ -1,7 +1,5 @@
-import crosswalk { Report, UnknownLink }
-import ./helpers { link, table_of }
-
-const no_change = Report { gained: [], lost: [], newly_held: [] }
+import crosswalk { UnknownLink }
+import ./helpers { Summary, link, summary, table_of }
 
 test "no held link is retried between a revision's withdrawals" {
   first = link("shop:A", "wh:1")
@@ -9,9 +7,14 @@ test "no held link is retried between a revision's withdrawals" {
   audit = link("shop:A", "wh:2", "audit")
   till = link("shop:A", "wh:3", "till")
   var table = table_of([first, second, audit, till])
-  report = table.revise([first, second, link("wh:1", "shop:A")], [])
-  expect report.gained == [audit] and report.lost == [first, second]
-  expect report.newly_held.is_empty() and table.held_links() == [till]
+  expect summary(table.revise([first, second, link("wh:1", "shop:A")], [])) == Summary {
+    gained: [audit],
+    lost: [first, second],
+    old_rows: ["shop:A, wh:1", "shop:B, wh:2"],
+    new_rows: ["shop:A, wh:2"],
+  }
+
+  expect table.held_links() == [till]
 
   var one_by_one = table_of([first, second, audit, till])
   expect one_by_one.withdraw(first) == [till]
@@ -34,7 +37,7 @@ test "a link in both lists goes to the back, and isn't reported if it stands as 
   older = link("a:2", "b:3")
   newer = link("a:2", "b:4")
   var table = table_of([first, second, older, newer])
-  expect table.revise([older, first], [first, older]) == no_change
+  expect summary(table.revise([older, first], [first, older])) == Summary {}
   expect table.accepted_links() == [second, first] and table.held_links() == [newer, older]
 }
 
@@ -44,4 +47,24 @@ test "a repeated assertion counts once, where it first appears" {
   report = table.revise([], links + links.reversed())
   expect report.gained == links[..2]
   expect report.newly_held.map(refusal => refusal.link) == links[2..]
+}
+
+test "a row that a released link joins is reported, though no link of it was named" {
+  blocker = link("a:1", "b:1")
+  waiting = link("a:1", "c:2", "audit")
+  var table = table_of([blocker, link("b:2", "c:2", "till"), waiting])
+  expect summary(table.revise([blocker], [])) == Summary {
+    gained: [waiting],
+    lost: [blocker],
+    old_rows: ["a:1, b:1", "b:2, c:2"],
+    new_rows: ["a:1, b:2, c:2"],
+  }
+}
+
+test "a row that other links put back together isn't reported" {
+  withdrawn = link("a:1", "b:1")
+  asserted = link("a:1", "c:1")
+  var table = table_of([withdrawn, link("b:1", "c:1")])
+  expect summary(table.revise([withdrawn], [asserted]))
+    == Summary { gained: [asserted], lost: [withdrawn] }
 }
