@@ -2,6 +2,28 @@
 
 part of crosswalk
 
+// A feed for `source` has a link from some other source.
+pub data WrongSource { link: Link, source: Text }
+
+pub WrongSource is Shown {
+  fn text(self) -> Text {
+    claim never panics
+
+    "can't reload {@source} with {@link}, which is from another source"
+  }
+}
+
+// A reload would withdraw more links than its caller allowed, so its feed may have been cut off.
+pub data TooManyWithdrawals { count: Size, limit: Size }
+
+pub TooManyWithdrawals is Shown {
+  fn text(self) -> Text {
+    claim never panics
+
+    "the reload would withdraw {@count} of the source's links, but the limit is {@limit}"
+  }
+}
+
 // Withdraws some links, retries the held links that remain, oldest first, and then asserts others
 // in order. A link that's in both lists is asserted anew. It fails on the first link to withdraw
 // that the table doesn't have.
@@ -9,6 +31,24 @@ pub fn Crosswalk.revise(edit self, withdrawals: [Link], assertions: [Link]) -> R
     fails UnknownLink {
   if withdrawals.first_where(link => not @has(link)) is some(link) { fail UnknownLink { link } }
   @apply(withdrawals, assertions)
+}
+
+// Makes a source's links those of its whole feed, by a revision that withdraws the ones that the
+// feed lacks and asserts the feed. It fails on the first link from another source, or else if it
+// would withdraw more links than `limit`, counting both accepted and held ones.
+pub fn Crosswalk.reload(edit self, source: Str, feed: [Link], limit: Size? = none) -> Report
+    fails WrongSource | TooManyWithdrawals {
+  if feed.first_where(link => link.source != source) is some(link) {
+    fail WrongSource { link, source }
+  }
+
+  staying = Set.of(feed)
+  withdrawals = @links_from(source).filter(link => not staying.has(link))
+  if limit is some(most) and withdrawals.size > most {
+    fail TooManyWithdrawals { count: withdrawals.size, limit: most }
+  }
+
+  @apply(withdrawals, feed)
 }
 
 fn Crosswalk.apply(edit self, withdrawals: [Link], assertions: [Link]) -> Report {

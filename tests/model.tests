@@ -1,9 +1,11 @@
 // Compares the table with a slow one that's written from the spec's words. The model keeps nothing
 // but two lists of links, and retries every held link after every withdrawal.
 
-import crosswalk { Chain, Crosswalk, Identifier, Link, Refusal, Report, UnknownLink }
+import crosswalk {
+  Chain, Crosswalk, Identifier, Link, Refusal, Report, TooManyWithdrawals, UnknownLink, WrongSource,
+}
 import random
-import ./helpers { table_of }
+import ./helpers { Summary, summary, table_of }
 
 type Model { accepted: List<Link> = [], held: List<Link> = [] }
 
@@ -159,7 +161,11 @@ fn chosen(choices: [Choice], known: [Link]) -> List<Link> {
 }
 
 // A withdrawal's number picks one of the links in the table.
-type Step = assert_link(u8, u8, Source) | withdraw(u8) | revise(List<Choice>, List<Choice>)
+type Step =
+  | assert_link(u8, u8, Source)
+  | withdraw(u8)
+  | revise(List<Choice>, List<Choice>)
+  | reload(Source, List<Choice>, u8?)
 
 fn run_revision(edit table: Crosswalk, edit model: Model, withdrawals: [Link], assertions: [Link]) {
   before = copy model
@@ -170,6 +176,30 @@ fn run_revision(edit table: Crosswalk, edit model: Model, withdrawals: [Link], a
 
   model.revise(withdrawals, assertions)
   expect_report(table.revise(withdrawals, assertions), before, model)
+}
+
+fn run_reload(edit table: Crosswalk, edit model: Model, source: Text, feed: [Link], limit: Size?) {
+  if feed.first_where(link => link.source != source) is some(link) {
+    expect table.reload(source, feed, limit) fails WrongSource { link, source }
+    return
+  }
+
+  withdrawals = model.links_from(source).filter(link => not feed.has(link))
+  count = withdrawals.size
+  if limit is some(most) and count > most {
+    expect table.reload(source, feed, limit) fails TooManyWithdrawals { count, limit: most }
+    return
+  }
+
+  before = copy model
+  model.revise(withdrawals, feed)
+  report = table.reload(source, feed, limit)
+  expect_report(report, before, model)
+  expect Set.of(table.links_from(source)) == Set.of(feed)
+  expect report.lost.all(link => link.source == source)
+
+  // The model isn't told of this repeat, so the next comparison shows any change that it makes.
+  expect summary(table.reload(source, feed, limit: 0)) == Summary {}
 }
 
 fn run(steps: [Step]) {
@@ -193,6 +223,10 @@ fn run(steps: [Step]) {
       :revise(withdrawals, assertions) => {
         links = model.accepted + model.held
         run_revision(edit table, edit model, chosen(withdrawals, links), chosen(assertions, links))
+      }
+      :reload(source, choices, limit) => {
+        feed = chosen(choices, model.links_from(source.name))
+        run_reload(edit table, edit model, source.name, feed, limit.map(most => Size(most)))
       }
     }
 
@@ -227,11 +261,12 @@ test "the table agrees with the model when sources repeat each other" {
 }
 
 // Draws up to seven links, of which about `made_up` in 20 are made up from the first `ends`
-// numbers.
-fn random_choices(edit rng: random.Rng, made_up: Int, ends: Int) -> List<Choice> {
+// numbers. Nearly all of those are from `usual`.
+fn random_choices(edit rng: random.Rng, made_up: Int, ends: Int, usual: Source) -> List<Choice> {
   List.filled_by(rng.below(8), _ => {
     if rng.below(20) >= made_up { return Choice.known(u8(rng.below(256))) }
-    Choice.made_up(u8(rng.below(ends)), u8(rng.below(ends)), Source.all[rng.below(3)])
+    source = if rng.below(10) == 0 { Source.all[rng.below(4)] } else { usual }
+    Choice.made_up(u8(rng.below(ends)), u8(rng.below(ends)), source)
   })
 }
 
@@ -239,6 +274,12 @@ test "the table agrees with the model over long runs of revisions" {
   var rng = random.new(each(0..6))
   ends = each(7, 256)
   run(List.filled_by(60, _ => {
-    Step.revise(random_choices(edit rng, 1, ends), random_choices(edit rng, 16, ends))
+    source = Source.all[rng.below(3)]
+    links = random_choices(edit rng, 14, ends, source)
+    match rng.below(4) {
+      0 => Step.reload(source, links, none)
+      1 => Step.reload(source, links, u8(rng.below(6)))
+      else => Step.revise(random_choices(edit rng, 1, ends, source), links)
+    }
   }))
 }

@@ -1,7 +1,7 @@
 // The printed forms, as a caller sees them. The parts have capitals and spaces, which have to be
 // printed as they are.
 
-import crosswalk { Crosswalk, UnknownLink }
+import crosswalk { Crosswalk, TooManyWithdrawals, UnknownLink, WrongSource }
 import ./helpers { id, link, table_of }
 
 test "an unknown link is named in the failure, and in its text" {
@@ -15,6 +15,15 @@ test "an unknown link is named in the failure, and in its text" {
   }
 
   panic("the link was never asserted")
+}
+
+test "a reload's failures say what was wrong" {
+  wrong = WrongSource { link: link("Shop:Kettle", "Warehouse:W 1", "Audit"), source: "Price List" }
+  expect "{wrong}"
+    == "can't reload Price List with Shop:Kettle = Warehouse:W 1 (Audit), which is from another source"
+
+  too_many = TooManyWithdrawals { count: 2, limit: 1 }
+  expect "{too_many}" == "the reload would withdraw 2 of the source's links, but the limit is 1"
 }
 
 test "rows, chains and refusals are printed with each part as it was given" {
