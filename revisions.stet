@@ -51,6 +51,13 @@ pub fn Crosswalk.reload(edit self, source: Str, feed: [Link], limit: Size? = non
   @apply(withdrawals, feed)
 }
 
+// Lets other sources' held links in ahead of this source's links, by a revision that withdraws all
+// of those and asserts them again. It has no effect on how later calls treat the source.
+pub fn Crosswalk.give_way(edit self, source: Str) -> Report {
+  given = @links_from(source)
+  @apply(given, given)
+}
+
 fn Crosswalk.apply(edit self, withdrawals: [Link], assertions: [Link]) -> Report {
   were_accepted = @accepted.links.among(withdrawals)
   were_not_accepted = assertions.filter(link => not @is_accepted(link))

@@ -166,6 +166,7 @@ type Step =
   | withdraw(u8)
   | revise(List<Choice>, List<Choice>)
   | reload(Source, List<Choice>, u8?)
+  | give_way(Source)
 
 fn run_revision(edit table: Crosswalk, edit model: Model, withdrawals: [Link], assertions: [Link]) {
   before = copy model
@@ -228,6 +229,12 @@ fn run(steps: [Step]) {
         feed = chosen(choices, model.links_from(source.name))
         run_reload(edit table, edit model, source.name, feed, limit.map(most => Size(most)))
       }
+      :give_way(source) => {
+        before = copy model
+        links = before.links_from(source.name)
+        model.revise(links, links)
+        expect_report(table.give_way(source.name), before, model)
+      }
     }
 
     expect_same(table, model)
@@ -276,9 +283,10 @@ test "the table agrees with the model over long runs of revisions" {
   run(List.filled_by(60, _ => {
     source = Source.all[rng.below(3)]
     links = random_choices(edit rng, 14, ends, source)
-    match rng.below(4) {
+    match rng.below(5) {
       0 => Step.reload(source, links, none)
       1 => Step.reload(source, links, u8(rng.below(6)))
+      2 => Step.give_way(source)
       else => Step.revise(random_choices(edit rng, 1, ends, source), links)
     }
   }))
