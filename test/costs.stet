@@ -26,13 +26,17 @@ const bin = Identifier("warehouse", "kettle")
 const listed = Link(bin, Identifier("shop", "kettle"), "feed")
 const blocked = Link(bin, Identifier("shop", "toaster"), "feed")
 const mug = Identifier("warehouse", "mug")
+const cup = Identifier("warehouse", "cup")
+const audited = Link(cup, Identifier("shop", "cup"), "audit")
 
 fn invoice(part: Int, number: Int) -> Link { Link(mug, id("maker", part), "invoice {number}") }
 
 // Returns a table with `size` short rows, a row of `size` identifiers around `hub`, and `size` held
 // links to `placeholder`. `size` invoices give `mug` one part number, and block as many that give
 // it another. Apart from all those is the row of `bin`, which blocks one link. It's short, but
-// one of its pairs has `size` sources, so no call on a short row may take time for each source.
+// one of its pairs has `size` sources, so no call on a short row may take time for each source. The
+// audit's one link is in the row of `cup`, which has a held link to the wide row that never gets
+// in.
 fn crowded(size: Int) -> Crosswalk {
   var table = Crosswalk.new()
   _ = table.assert_link(link(placeholder, id("supplier", -1)))
@@ -51,6 +55,7 @@ fn crowded(size: Int) -> Crosswalk {
     _ = table.assert_link(Link(bin, id("maker", 0), "invoice {n}"))
   }
 
+  for of_cup in [audited, link(cup, id("hub", 1)), link(cup, hub)] { _ = table.assert_link(of_cup) }
   table
 }
 
@@ -58,19 +63,24 @@ fn crowded(size: Int) -> Crosswalk {
 const repeats = 200
 
 // A linear case reads all of a row or a queue, so it's repeated less often where that's longer.
-table Case                  | is_linear: Bool {
-  translate_in_a_wide_row   | false
-  join_to_a_wide_row        | false
-  explain_in_a_short_row    | false
-  refuse_in_a_short_row     | false
-  withdraw_from_a_short_row | false
-  withdraw_a_held_link      | false
-  refuse_an_invoice         | false
-  withdraw_an_invoice       | false
-  explain_in_a_wide_row     | true
-  refuse_in_a_wide_row      | true
-  withdraw_from_a_wide_row  | true
-  retry_a_long_queue        | true
+table Case                   | is_linear: Bool {
+  translate_in_a_wide_row    | false
+  join_to_a_wide_row         | false
+  explain_in_a_short_row     | false
+  refuse_in_a_short_row      | false
+  withdraw_from_a_short_row  | false
+  withdraw_a_held_link       | false
+  refuse_an_invoice          | false
+  withdraw_an_invoice        | false
+  revise_a_short_row         | false
+  list_a_small_source        | false
+  reload_a_small_source      | false
+  give_way_as_a_small_source | false
+  explain_in_a_wide_row      | true
+  refuse_in_a_wide_row       | true
+  withdraw_from_a_wide_row   | true
+  retry_a_long_queue         | true
+  reload_a_large_source      | true
 }
 
 // Returns true if the table answered as it should, so that a case can't pass by doing nothing.
@@ -99,6 +109,18 @@ fn Case.run_once(self, edit table: Crosswalk, serial: Int) -> Bool {
       vouched = invoice(1, serial % small)
       table.withdraw(vouched).is_empty() and table.assert_link(vouched) == :accepted
     }
+    :revise_a_short_row => {
+      table.revise([listed], [listed]).gained == [blocked]
+        and table.revise([blocked], [blocked]).gained == [listed]
+    }
+    :list_a_small_source => table.links_from("audit") == [audited]
+    :reload_a_small_source => {
+      table.reload("audit", []).lost == [audited]
+        and table.reload("audit", [audited]).gained == [audited]
+    }
+    :give_way_as_a_small_source => {
+      table.give_way("audit").lost.is_empty() and table.is_accepted(audited)
+    }
     :explain_in_a_wide_row => table.explain_translation(hub, "spoke 0") is not none
     :refuse_in_a_wide_row => table.refusal(link(hub, id("spoke 0", 1))) is not none
     :withdraw_from_a_wide_row => {
@@ -109,6 +131,12 @@ fn Case.run_once(self, edit table: Crosswalk, serial: Int) -> Bool {
       winner = table.translate(placeholder, "supplier") else return false
       blocker = link(placeholder, winner)
       table.withdraw(blocker).size == 1 and table.assert_link(blocker) is :held(_)
+    }
+    :reload_a_large_source => {
+      // This takes apart the short rows, the wide row and the long queue, and then puts them back.
+      feed = table.links_from("feed")
+      lost = table.reload("feed", []).lost
+      lost.size > 2 * small and table.reload("feed", feed).gained == lost
     }
   }
 }

@@ -43,6 +43,50 @@ fn placeholder() {
   check(table.held_links().is_empty(), "nothing is held")
 }
 
+// The feed with the placeholder is dropped, and an audit's link that waited behind it gets in.
+fn dropped_placeholder() {
+  missing = Identifier("gtin", "NA")
+  feed = List.filled_by(products, n => link(missing, Identifier("shop", "{n + 1}")))
+  audit = Link(missing, Identifier("shop", "X"), "audit")
+  var table = Crosswalk.new()
+  start = Clock.monotonic()
+  for given in feed + [audit] { _ = table.assert_link(given) }
+  loaded = Clock.monotonic()
+  report = table.reload("feed", [])
+  dropping = Clock.monotonic() - loaded
+  Console.print("  asserting took {(loaded - start).ms()} ms, and dropping {dropping.ms()} ms")
+
+  // Retrying after each withdrawal would take thousands of times as long.
+  check(dropping < (loaded - start) * 5, "dropping takes about as long as asserting")
+  check(report.gained == [audit] and report.lost == feed[..1], "the audit replaces the first link")
+  check(report.old_rows.map(row => "{row}") == ["gtin:NA, shop:1"], "the feed's row goes")
+  check(report.new_rows.map(row => "{row}") == ["gtin:NA, shop:X"], "the audit's row comes")
+  check(report.newly_held.is_empty() and table.held_links().is_empty(), "nothing is held")
+}
+
+// A scrape is off by one for every product, and gives way to an audit that it kept out.
+fn sloppy_scrape() {
+  var table = Crosswalk.new()
+  scrape = List.filled_by(products, n => Link(id(0, n), id(1, n + 1), "scrape"))
+  audit = List.filled_by(products, n => Link(id(0, n), id(1, n), "audit"))
+  check(table.reload("scrape", scrape).gained == scrape, "the scrape gets in")
+  check(table.reload("audit", audit).newly_held.size == products, "the audit is held")
+
+  before = table.rows()
+  report = table.give_way("scrape")
+  check(report.gained == audit and report.lost == scrape, "the audit replaces the scrape")
+  check(report.old_rows == before and report.new_rows == table.rows(), "every row changes")
+}
+
+// One row has a link to each of very many systems, and loses every second one.
+fn halved_row() {
+  var table = Crosswalk.new()
+  feed = List.filled_by(products, n => link(id(0, 0), id(n + 1, 0)))
+  _ = table.reload("feed", feed)
+  report = table.revise(List.filled_by(products / 2, n => feed[2 * n]), [])
+  check(report.new_rows.map(row => row.identifiers.size) == [products / 2 + 1], "half is left")
+}
+
 // Many sources vouch for one pair, and then take it back.
 fn many_sources() {
   var table = Crosswalk.new()
@@ -73,6 +117,9 @@ fn timed<E>(name: Str, run: fn() fails E) fails E {
 fn main() {
   timed("catalog", catalog)
   timed("placeholder", placeholder)
+  timed("dropped placeholder", dropped_placeholder)
+  timed("sloppy scrape", sloppy_scrape)
+  timed("halved row", halved_row)
   timed("many sources", many_sources)
   timed("wide rows", wide_rows)
 }
