@@ -55,7 +55,20 @@ pub fn Assembly.remove(edit self, removed: [Link]) -> List<Identifier> {
   claim keeps_order(old @links, @links)
 
   var members = List<Identifier>()
-  for link in removed {
+  for at, link in removed {
+    invariant every other: Link {
+      @links.has(other) == (not removed[..at].has(other) and (old @links).has(other))
+    }
+
+    invariant keeps_order(old @links, @links) and @partition.stores_only_joined()
+    invariant only_splits(old @partition, @partition, members)
+    invariant every member in members { not @partition.has_company(member) }
+    invariant every member in members {
+      any done in removed[..at] { (old @partition).is_together(done.first, member) }
+    }
+
+    invariant every done in removed[..at] { not @partition.has_company(done.first) }
+
     @links.remove(link)
     row = @partition.members(link.first)
 

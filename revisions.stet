@@ -80,13 +80,46 @@ fn Crosswalk.apply(edit self, withdrawals: [Link], assertions: [Link]) -> Report
 
 // Returns the held links that get in once all the withdrawals have gone.
 fn Crosswalk.withdraw_all(edit self, withdrawals: [Link], edit copies: RowCopies) -> List<Link> {
+  spec before = old self
+
+  claim every link: Link {
+    @is_accepted(link)
+        == ((before.is_accepted(link) and not withdrawals.has(link)) or result.has(link))
+      and @is_held(link)
+        == (before.is_held(link) and not withdrawals.has(link) and not result.has(link))
+  }
+
+  claim every link in result { before.is_held(link) and not withdrawals.has(link) }
+
   leaving = withdrawals.filter(link => @is_accepted(link))
-  for link in withdrawals { @held.remove(link) }
+  for at, link in withdrawals {
+    invariant every other: Link {
+      @held.has(other) == (before.is_held(other) and not withdrawals[..at].has(other))
+    }
+
+    @held.remove(link)
+  }
+
   for link in leaving { copies.add(link.first, @accepted.partition) }
   members = @accepted.remove(leaving)
 
+  candidates = @held.touching(members)
   var released = List<Link>()
-  for candidate in @held.touching(members) {
+  for at, candidate in candidates {
+    invariant every link: Link {
+      @accepted.links.has(link)
+          == ((before.is_accepted(link) and not withdrawals.has(link)) or released.has(link))
+        and @held.has(link)
+          == (before.is_held(link) and not withdrawals.has(link) and not released.has(link))
+    }
+
+    invariant every link in released { candidates[..at].has(link) }
+    invariant every waiting: Link {
+      if @held.has(waiting) and not candidates[at..].has(waiting) {
+        @accepted.partition.would_clash(waiting.first, waiting.second)
+      }
+    }
+
     if @accepted.blocks(candidate) { continue }
     @held.remove(candidate)
     accept(edit @accepted, candidate, edit copies)
@@ -105,6 +138,13 @@ fn Crosswalk.assert_all(edit self, assertions: [Link], edit copies: RowCopies) {
 }
 
 fn accept(edit accepted: Assembly, link: Link, edit copies: RowCopies) {
+  proved require not accepted.partition.would_clash(link.first, link.second)
+  claim every other: Link {
+    accepted.links.has(other) == (other == link or (old accepted).links.has(other))
+  }
+
+  claim is_joined((old accepted).partition, accepted.partition, link.first, link.second)
+
   copies.add(link.first, accepted.partition)
   copies.add(link.second, accepted.partition)
   accepted.add(link)
