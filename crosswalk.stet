@@ -9,7 +9,7 @@ pub module
 must only panic explicitly
 must terminate
 
-part revisions
+part ranks, revisions
 
 import ./assembly { Assembly, fewer_links_join_less }
 import ./counters { next_number }

@@ -29,6 +29,17 @@ pub TooManyWithdrawals is Shown {
 // that the table doesn't have.
 pub fn Crosswalk.revise(edit self, withdrawals: [Link], assertions: [Link]) -> Report
     fails UnknownLink {
+  spec before = old self
+
+  claim never panics except [next_number]
+  claim fails == any link in withdrawals { not before.has(link) }
+  claim if fails UnknownLink(unknown) {
+    unknown.link == withdrawals.first_where(link => not before.has(link))
+  }
+
+  claim if fails { identical(self, before) }
+  claim if succeeds { @is_revision_of(before, withdrawals, assertions) }
+
   if withdrawals.first_where(link => not @has(link)) is some(link) { fail UnknownLink { link } }
   @apply(withdrawals, assertions)
 }
@@ -38,6 +49,31 @@ pub fn Crosswalk.revise(edit self, withdrawals: [Link], assertions: [Link]) -> R
 // would withdraw more links than `limit`, counting both accepted and held ones.
 pub fn Crosswalk.reload(edit self, source: Str, feed: [Link], limit: Size? = none) -> Report
     fails WrongSource | TooManyWithdrawals {
+  spec before = old self
+  spec foreign = feed.first_where(link => link.source != source)
+  spec lacking = before.links_from(source).filter(link => not feed.has(link))
+
+  claim never panics except [next_number]
+  claim fails == (foreign is not none or (limit is some(most) and lacking.size > most))
+  claim if fails WrongSource(wrong) { wrong.link == foreign and wrong.source == source }
+  claim if fails TooManyWithdrawals(excess) {
+    foreign is none and excess.count == lacking.size and excess.limit == limit
+  }
+
+  claim if fails { identical(self, before) }
+  claim if succeeds { @is_revision_of(before, lacking, feed) }
+
+  // The source's links are exactly the feed, and no other source's link is dropped or pushed out.
+  claim if succeeds {
+    every link: Link {
+      if link.source == source {
+        @has(link) == feed.has(link)
+      } else {
+        @has(link) == before.has(link) and (@is_accepted(link) or not before.is_accepted(link))
+      }
+    }
+  }
+
   if feed.first_where(link => link.source != source) is some(link) {
     fail WrongSource { link, source }
   }
@@ -54,18 +90,33 @@ pub fn Crosswalk.reload(edit self, source: Str, feed: [Link], limit: Size? = non
 // Lets other sources' held links in ahead of this source's links, by a revision that withdraws all
 // of those and asserts them again. It has no effect on how later calls treat the source.
 pub fn Crosswalk.give_way(edit self, source: Str) -> Report {
+  spec before = old self
+
+  claim never panics except [next_number]
+  claim @is_revision_of(before, before.links_from(source), before.links_from(source))
+
+  // No link is dropped, and only this source's can be pushed out.
+  claim every link: Link {
+    @has(link) == before.has(link)
+      and (@is_accepted(link) or not before.is_accepted(link) or link.source == source)
+  }
+
   given = @links_from(source)
   @apply(given, given)
 }
 
 fn Crosswalk.apply(edit self, withdrawals: [Link], assertions: [Link]) -> Report {
+  claim @is_revision_of(old self, withdrawals, assertions)
+
   were_accepted = @accepted.links.among(withdrawals)
   were_not_accepted = assertions.filter(link => not @is_accepted(link))
   were_not_held = assertions.filter(link => not @is_held(link))
 
   var copies = RowCopies.new()
   released = @withdraw_all(withdrawals, edit copies)
+  spec midway = self
   @assert_all(assertions, edit copies)
+  proof steps_make_a_revision(old self, midway, self, withdrawals, assertions)
   (old_rows, new_rows) = copies.compare(@accepted.partition)
 
   Report {
@@ -82,6 +133,7 @@ fn Crosswalk.apply(edit self, withdrawals: [Link], assertions: [Link]) -> Report
 fn Crosswalk.withdraw_all(edit self, withdrawals: [Link], edit copies: RowCopies) -> List<Link> {
   spec before = old self
 
+  claim @is_revision_of(before, withdrawals, [])
   claim every link: Link {
     @is_accepted(link)
         == ((before.is_accepted(link) and not withdrawals.has(link)) or result.has(link))
@@ -97,6 +149,8 @@ fn Crosswalk.withdraw_all(edit self, withdrawals: [Link], edit copies: RowCopies
       @held.has(other) == (before.is_held(other) and not withdrawals[..at].has(other))
     }
 
+    invariant keeps_order(before.held, @held)
+
     @held.remove(link)
   }
 
@@ -104,6 +158,18 @@ fn Crosswalk.withdraw_all(edit self, withdrawals: [Link], edit copies: RowCopies
   members = @accepted.remove(leaving)
 
   candidates = @held.touching(members)
+  spec remaining = @accepted
+  prove every waiting: Link {
+    if @held.has(waiting) and not candidates.has(waiting) {
+      remaining.partition.would_clash(waiting.first, waiting.second)
+        and before.is_outranked(waiting, remaining, withdrawals, [])
+    }
+  } by {
+    prove remaining.partition.would_clash(waiting.first, waiting.second)
+    higher_ranks_block(before, waiting, remaining, withdrawals, [])
+  }
+
+  prove before.held.is_oldest_first(candidates)
   var released = List<Link>()
   for at, candidate in candidates {
     invariant every link: Link {
@@ -113,37 +179,98 @@ fn Crosswalk.withdraw_all(edit self, withdrawals: [Link], edit copies: RowCopies
           == (before.is_held(link) and not withdrawals.has(link) and not released.has(link))
     }
 
+    invariant keeps_order(before.held, @held)
+    invariant before.ranks_in_order(@accepted.links, withdrawals, [])
     invariant every link in released { candidates[..at].has(link) }
     invariant every waiting: Link {
       if @held.has(waiting) and not candidates[at..].has(waiting) {
         @accepted.partition.would_clash(waiting.first, waiting.second)
+          and before.is_outranked(waiting, @accepted, withdrawals, [])
       }
     }
 
-    if @accepted.blocks(candidate) { continue }
+    prove before.is_held(candidate)
+      and not before.is_accepted(candidate)
+      and not withdrawals.has(candidate)
+    prove every link in released {
+      before.held.is_older(link, candidate) and not withdrawals.has(link)
+    }
+
+    prove not @accepted.links.has(candidate)
+    prove every link: Link {
+      if @accepted.links.has(link) { before.outranks(link, candidate, withdrawals, []) }
+    }
+
+    if @accepted.blocks(candidate) {
+      proof higher_ranks_block(before, candidate, @accepted, withdrawals, [])
+      continue
+    }
+
     @held.remove(candidate)
+    spec so_far = @accepted.links
     accept(edit @accepted, candidate, edit copies)
+    proof lowest_rank_goes_last(before, so_far, @accepted.links, candidate, withdrawals, [])
     released.push(candidate)
   }
 
+  proof kept_links_rank_in_order(before, @held, withdrawals)
   released
 }
 
 // Unlike `assert_link`, this explains nothing, since a later link may change a refusal.
 fn Crosswalk.assert_all(edit self, assertions: [Link], edit copies: RowCopies) {
-  for link in assertions {
+  spec before = old self
+
+  claim @is_revision_of(before, [], assertions)
+  claim every link: Link { @is_held(link) or not before.is_held(link) }
+
+  prove every waiting: Link {
+    if @is_held(waiting) { before.is_outranked(waiting, @accepted, [], assertions) }
+  } by {
+    higher_ranks_block(before, waiting, @accepted, [], assertions)
+  }
+
+  for at, link in assertions {
+    invariant every other: Link {
+      (@accepted.links.has(other) or @held.has(other))
+          == (before.has(other) or assertions[..at].has(other))
+        and (@accepted.links.has(other) or not before.is_accepted(other))
+        and (@held.has(other) or not before.is_held(other))
+    }
+
+    invariant before.ranks_in_order(@accepted.links, [], assertions)
+    invariant before.ranks_in_order(@held, [], assertions)
+    invariant every waiting: Link {
+      if @held.has(waiting) {
+        @accepted.partition.would_clash(waiting.first, waiting.second)
+          and before.is_outranked(waiting, @accepted, [], assertions)
+      }
+    }
+
     if @has(link) { continue }
-    if @accepted.blocks(link) { @held.add(link) } else { accept(edit @accepted, link, edit copies) }
+    prove every other: Link {
+      if @has(other) { before.outranks(other, link, [], assertions) }
+    }
+
+    if @accepted.blocks(link) {
+      proof higher_ranks_block(before, link, @accepted, [], assertions)
+      @held.add(link)
+    } else {
+      accept(edit @accepted, link, edit copies)
+    }
   }
 }
 
 fn accept(edit accepted: Assembly, link: Link, edit copies: RowCopies) {
+  proved require not accepted.links.has(link)
   proved require not accepted.partition.would_clash(link.first, link.second)
   claim every other: Link {
     accepted.links.has(other) == (other == link or (old accepted).links.has(other))
   }
 
   claim is_joined((old accepted).partition, accepted.partition, link.first, link.second)
+  claim keeps_order((old accepted).links, accepted.links)
+  claim accepted.links.is_newest(link)
 
   copies.add(link.first, accepted.partition)
   copies.add(link.second, accepted.partition)
