@@ -13,7 +13,7 @@ part ranks, revisions
 
 import ./assembly { Assembly, fewer_links_join_less }
 import ./counters { next_number }
-import ./link_set { LinkSet, adding_extends_the_end, keeps_order }
+import ./link_set { LinkSet, adding_extends_the_end, keeps_order, missing_links_keep_their_order }
 import ./links
 import ./partition { is_joined }
 import ./refusals

@@ -140,6 +140,13 @@ pub fn LinkSet.among(self, links: [Link]) -> List<Link> {
   @oldest_first(Set.of(links.filter_map(link => @serials.get(link))))
 }
 
+// Returns those of some links that aren't here, in the order given.
+pub fn LinkSet.missing(self, links: [Link]) -> List<Link> {
+  claim every link: Link { result.has(link) == (links.has(link) and not @has(link)) }
+
+  links.filter(link => not @has(link))
+}
+
 // Returns a source's links, oldest first.
 pub fn LinkSet.from_source(self, source: Str) -> List<Link> {
   claim every link: Link { result.has(link) == (@has(link) and link.source == source) }
@@ -272,6 +279,11 @@ pub proof fn adding_extends_the_end(before: LinkSet, after: LinkSet, newest: [Li
   require not before.has(link), every other in newest { before.has(other) }
   require every other: Link { after.has(other) == (other == link or before.has(other)) }
   claim after.ends_with(newest + [link])
+}
+
+pub proof fn missing_links_keep_their_order(set: LinkSet, other: LinkSet, links: List<Link>) {
+  require set.is_oldest_first(links)
+  claim set.is_oldest_first(other.missing(links))
 }
 
 // Whether the links that are in both sets are in the same order in each.

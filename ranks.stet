@@ -11,6 +11,8 @@ spec fn Crosswalk.is_revision_of(
   withdrawals: [Link],
   assertions: [Link],
 ) -> Bool {
+  opaque
+
   before.ranks_in_order(@accepted.links, withdrawals, assertions)
     and before.ranks_in_order(@held, withdrawals, assertions)
     and (every link: Link {
@@ -103,6 +105,13 @@ proof fn steps_make_a_revision(
     after.is_revision_of(midway, [], assertions)
   require every link: Link { after.is_held(link) or not midway.is_held(link) }
   claim after.is_revision_of(before, withdrawals, assertions)
+
+  prove every one: Link, other: Link {
+    if after.has(one) and after.has(other) and midway.outranks(one, other, [], assertions) {
+      before.outranks(one, other, withdrawals, assertions)
+        or (midway.is_accepted(one) and midway.is_held(other))
+    }
+  }
 }
 
 proof fn kept_links_rank_in_order(before: Crosswalk, held: LinkSet, withdrawals: [Link]) {

@@ -39,6 +39,7 @@ pub fn Crosswalk.revise(edit self, withdrawals: [Link], assertions: [Link]) -> R
 
   claim if fails { identical(self, before) }
   claim if succeeds { @is_revision_of(before, withdrawals, assertions) }
+  claim if succeeds { is_report_of(result, before, self) }
 
   if withdrawals.first_where(link => not @has(link)) is some(link) { fail UnknownLink { link } }
   @apply(withdrawals, assertions)
@@ -62,6 +63,7 @@ pub fn Crosswalk.reload(edit self, source: Str, feed: [Link], limit: Size? = non
 
   claim if fails { identical(self, before) }
   claim if succeeds { @is_revision_of(before, lacking, feed) }
+  claim if succeeds { is_report_of(result, before, self) }
 
   // The source's links are exactly the feed, and no other source's link is dropped or pushed out.
   claim if succeeds {
@@ -94,6 +96,7 @@ pub fn Crosswalk.give_way(edit self, source: Str) -> Report {
 
   claim never panics except [next_number]
   claim @is_revision_of(before, before.links_from(source), before.links_from(source))
+  claim is_report_of(result, before, self)
 
   // No link is dropped, and only this source's can be pushed out.
   claim every link: Link {
@@ -106,27 +109,45 @@ pub fn Crosswalk.give_way(edit self, source: Str) -> Report {
 }
 
 fn Crosswalk.apply(edit self, withdrawals: [Link], assertions: [Link]) -> Report {
-  claim @is_revision_of(old self, withdrawals, assertions)
+  spec before = old self
+
+  claim @is_revision_of(before, withdrawals, assertions)
+  claim is_report_of(result, before, self)
 
   were_accepted = @accepted.links.among(withdrawals)
-  were_not_accepted = assertions.filter(link => not @is_accepted(link))
-  were_not_held = assertions.filter(link => not @is_held(link))
+  were_not_accepted = @accepted.links.missing(assertions)
+  were_not_held = @held.missing(assertions)
 
   var copies = RowCopies.new()
   released = @withdraw_all(withdrawals, edit copies)
   spec midway = self
   @assert_all(assertions, edit copies)
-  proof steps_make_a_revision(old self, midway, self, withdrawals, assertions)
-  (old_rows, new_rows) = copies.compare(@accepted.partition)
+  proof steps_make_a_revision(before, midway, self, withdrawals, assertions)
+  proof no_link_is_in_both_lists(before)
+  proof no_link_is_in_both_lists(self)
 
-  Report {
-    gained: @accepted.links.among(released + were_not_accepted),
-    lost: were_accepted.filter(link => not @is_accepted(link)),
-    newly_held: @held.among(were_not_held)
-      .map(link => @refusal(link) else panic("a held link is blocked")),
-    old_rows,
-    new_rows,
+  gained = @accepted.links.among(released + were_not_accepted)
+  lost = @accepted.links.missing(were_accepted)
+  proof missing_links_keep_their_order(before.accepted.links, @accepted.links, were_accepted)
+  prove @alone_accepts(gained, before)
+  prove before.alone_accepts(lost, self)
+  prove every link: Link {
+    if @is_held(link) { were_not_held.has(link) == not before.is_held(link) }
   }
+
+  (old_rows, new_rows) = copies.compare(@accepted.partition)
+  Report { gained, lost, newly_held: @explain_held(were_not_held), old_rows, new_rows }
+}
+
+// Returns a refusal for each of these links that's held, oldest first.
+fn Crosswalk.explain_held(self, given: [Link]) -> List<Refusal> {
+  claim every link: Link {
+    (any refusal in result { refusal.link == link }) == (@is_held(link) and given.has(link))
+  }
+
+  claim @are_current_refusals(result)
+
+  @held.among(given).map(link => @refusal(link) else panic("a held link is blocked"))
 }
 
 // Returns the held links that get in once all the withdrawals have gone.
@@ -222,7 +243,11 @@ fn Crosswalk.assert_all(edit self, assertions: [Link], edit copies: RowCopies) {
   spec before = old self
 
   claim @is_revision_of(before, [], assertions)
-  claim every link: Link { @is_held(link) or not before.is_held(link) }
+  claim every link: Link {
+    @has(link) == (before.has(link) or assertions.has(link))
+      and (@is_accepted(link) or not before.is_accepted(link))
+      and (@is_held(link) or not before.is_held(link))
+  }
 
   prove every waiting: Link {
     if @is_held(waiting) { before.is_outranked(waiting, @accepted, [], assertions) }
@@ -275,4 +300,36 @@ fn accept(edit accepted: Assembly, link: Link, edit copies: RowCopies) {
   copies.add(link.first, accepted.partition)
   copies.add(link.second, accepted.partition)
   accepted.add(link)
+}
+
+// Whether a report has just what differs between two tables, with each list in its order.
+spec fn is_report_of(report: Report, before: Crosswalk, after: Crosswalk) -> Bool {
+  after.alone_accepts(report.gained, before)
+    and before.alone_accepts(report.lost, after)
+    and after.are_current_refusals(report.newly_held)
+    and every link: Link {
+      (any refusal in report.newly_held { refusal.link == link })
+        == (after.is_held(link) and not before.is_held(link))
+    }
+}
+
+// Whether these are the links that this table accepts and `other` doesn't, in this table's order.
+spec fn Crosswalk.alone_accepts(self, listed: [Link], other: Crosswalk) -> Bool {
+  @accepted.links.is_oldest_first(listed) and every link: Link {
+    listed.has(link) == (@is_accepted(link) and not other.is_accepted(link))
+  }
+}
+
+// Whether each of these says what blocks its link now, and the oldest held link is first.
+spec fn Crosswalk.are_current_refusals(self, listed: [Refusal]) -> Bool {
+  opaque
+
+  every later, refusal in listed {
+    refusal.explains(refusal.link, @accepted)
+      and every earlier in 0..later { @held.is_older(listed[earlier].link, refusal.link) }
+  }
+}
+
+proof fn no_link_is_in_both_lists(table: Crosswalk) {
+  claim every link: Link { not (table.is_accepted(link) and table.is_held(link)) }
 }
