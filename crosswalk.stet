@@ -11,15 +11,15 @@ must terminate
 
 part ranks, revisions
 
-import ./assembly { Assembly, fewer_links_join_less }
+import ./assembly { Assembly, fewer_links_join_less, only_splits }
 import ./counters { next_number }
 import ./link_set { LinkSet, adding_extends_the_end, keeps_order, missing_links_keep_their_order }
 import ./links
 import ./partition { is_joined }
 import ./refusals
-import ./reports { RowCopies }
+import ./reports { RowCopies, are_only_in }
 import ./routes { no_chain_is_shorter }
-import ./rows { sorted_rows }
+import ./rows { same_members_same_row, sorted_rows }
 
 pub type Identifier = links.Identifier
 pub type Link = links.Link
@@ -402,4 +402,19 @@ internal proof fn rows_follow_links(fewer: Crosswalk, more: Crosswalk) {
   }
 
   fewer_links_join_less(fewer.accepted, more.accepted)
+}
+
+// Says what `rows` lists in the words that a report's claims use.
+internal proof fn rows_are_the_whole_rows(table: Crosswalk, row: Row) {
+  claim table.rows().has(row) == row.is_in(table.accepted.partition)
+
+  if row.is_in(table.accepted.partition) {
+    prove row.identifiers[0] != row.identifiers[1]
+      and table.share_a_row(row.identifiers[0], row.identifiers[1])
+    prove every listed in table.rows() {
+      if listed.identifiers.has(row.identifiers[0]) { listed == row }
+    } by {
+      same_members_same_row(listed, row)
+    }
+  }
 }

@@ -2,7 +2,10 @@
 
 import bytes
 import json
-import ./crosswalk { Crosswalk, Identifier, Link, rows_follow_links }
+import ./crosswalk {
+  Crosswalk, Identifier, Link, Report, Row, is_report_of, rows_are_the_whole_rows,
+  rows_follow_links,
+}
 
 pub proof fn a_row_has_one_identifier_per_system(
   table: Crosswalk,
@@ -58,6 +61,25 @@ pub proof fn each_source_has_its_own_link(
   other_source: Text,
 ) {
   claim (Link(one, other, source) == Link(one, other, other_source)) == (source == other_source)
+}
+
+// `revise`, `reload` and `give_way` each claim `is_report_of`. So taking the old rows out of a copy
+// of the rows and putting the new rows in gives the table's rows, and no row is in both lists.
+pub proof fn a_report_updates_a_copy_of_the_rows(
+  report: Report,
+  before: Crosswalk,
+  after: Crosswalk,
+  row: Row,
+) {
+  require is_report_of(report, before, after)
+  claim report.old_rows.has(row) == (before.rows().has(row) and not after.rows().has(row))
+  claim report.new_rows.has(row) == (after.rows().has(row) and not before.rows().has(row))
+  claim after.rows().has(row)
+    == ((before.rows().has(row) and not report.old_rows.has(row)) or report.new_rows.has(row))
+  claim not (report.old_rows.has(row) and report.new_rows.has(row))
+
+  rows_are_the_whole_rows(before, row)
+  rows_are_the_whole_rows(after, row)
 }
 
 // A format writes a value's stand-in, and makes the value from that again when it's read.

@@ -3,7 +3,7 @@
 import ./links { Identifier, Link }
 import ./partition { Partition }
 import ./refusals { Refusal }
-import ./rows { Row, sorted_rows }
+import ./rows { Row, are_sorted, rows_start_differently, same_members_same_row, sorted_rows }
 
 // Compares the table before a call with the table after it, and says nothing of the steps between.
 pub data Report {
@@ -19,25 +19,97 @@ pub data Report {
 internal type RowCopies {
   identifiers: Set<Identifier>,
   rows: Set<Row>,  // Only those of two or more identifiers.
+  pub readonly original: ProofOnly<Partition>,
+}
+  claim every one: Identifier, other: Identifier {
+    if @identifiers.has(one) and @original.is_together(one, other) { @identifiers.has(other) }
+  }
+  claim every row: Row {
+    @rows.has(row) == (row.is_in(@original) and @identifiers.has(row.identifiers[0]))
+  }
+
+internal fn RowCopies.new(original: Partition) -> RowCopies {
+  claim identical(result.original, original)
+  claim every identifier: Identifier { not result.has(identifier) }
+
+  RowCopies { identifiers: Set(), rows: Set(), original: proof_only(original) }
 }
 
-internal fn RowCopies.new() -> RowCopies { RowCopies { identifiers: Set(), rows: Set() } }
-
 // Copies an identifier's row, unless an earlier copy has that identifier.
-internal fn RowCopies.add(edit self, identifier: Identifier, partition: Partition) {
+internal fn RowCopies.add(edit self, identifier: Identifier, now: Partition) {
+  proved require @covers(now)
+  claim identical(@original, old @original) and @covers(now)
+  claim every other: Identifier {
+    @has(other) == ((old self).has(other) or now.is_together(identifier, other))
+  }
+
   if @identifiers.has(identifier) { return }
-  row = Row.of(identifier, partition)
+  row = Row.of(identifier, now)
+  prove every other: Row {
+    if other.is_in(@original) and row.identifiers.has(other.identifiers[0]) { other == row }
+  } by {
+    same_members_same_row(other, row)
+  }
+
   @identifiers.extend(row.identifiers)
   if row.identifiers.size > 1 { @rows.put(row) }
 }
 
 // Returns the rows that have gone since they were copied, and those that have come in their place.
 internal fn RowCopies.compare(self, now: Partition) -> (List<Row>, List<Row>) {
-  var current = RowCopies.new()
-  for identifier in @identifiers { current.add(identifier, now) }
+  proved require @covers(now)
+  claim are_only_in(result.0, @original, now) and are_only_in(result.1, now, @original)
+
+  var current = RowCopies.new(now)
+  for identifier in @identifiers {
+    invariant identical(current.original, now)
+    invariant every other: Identifier {
+      if @has(other) { current.has(other) or _rest.has(other) } else { not current.has(other) }
+    }
+
+    current.add(identifier, now)
+  }
+
   (@rows_not_in(current), current.rows_not_in(self))
 }
 
 fn RowCopies.rows_not_in(self, other: RowCopies) -> List<Row> {
-  sorted_rows(@rows.difference(other.rows).into_list())
+  proved require @covers(other.original)
+  proved require every identifier: Identifier { @has(identifier) == other.has(identifier) }
+  claim are_only_in(result, @original, other.original)
+
+  gone = @rows.difference(other.rows).into_list()
+  prove every row: Row {
+    gone.has(row) == (@rows.has(row) and not other.rows.has(row))
+  }
+
+  prove every row: Row {
+    if row.is_in(@original) and not @has(row.identifiers[0]) { row.is_in(other.original) }
+  }
+
+  prove every row: Row {
+    gone.has(row) == (row.is_in(@original) and not row.is_in(other.original))
+  }
+
+  prove gone.all_distinct(row => row)
+  proof rows_start_differently(gone, @original)
+  sorted_rows(gone)
+}
+
+internal spec fn RowCopies.has(self, identifier: Identifier) -> Bool {
+  @identifiers.has(identifier)
+}
+
+// Whether every row that has changed since the original was copied first.
+internal spec fn RowCopies.covers(self, now: Partition) -> Bool {
+  every one: Identifier, other: Identifier {
+    @has(one) or now.is_together(one, other) == @original.is_together(one, other)
+  }
+}
+
+// Whether these are the rows that `one` has and `other` doesn't, sorted.
+internal spec fn are_only_in(rows: [Row], one: Partition, other: Partition) -> Bool {
+  opaque
+
+  are_sorted(rows) and every row: Row { rows.has(row) == (row.is_in(one) and not row.is_in(other)) }
 }

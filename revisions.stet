@@ -118,7 +118,7 @@ fn Crosswalk.apply(edit self, withdrawals: [Link], assertions: [Link]) -> Report
   were_not_accepted = @accepted.links.missing(assertions)
   were_not_held = @held.missing(assertions)
 
-  var copies = RowCopies.new()
+  var copies = RowCopies.new(@accepted.partition)
   released = @withdraw_all(withdrawals, edit copies)
   spec midway = self
   @assert_all(assertions, edit copies)
@@ -154,6 +154,8 @@ fn Crosswalk.explain_held(self, given: [Link]) -> List<Refusal> {
 fn Crosswalk.withdraw_all(edit self, withdrawals: [Link], edit copies: RowCopies) -> List<Link> {
   spec before = old self
 
+  proved require copies.covers(@accepted.partition)
+  claim copies.covers(@accepted.partition) and identical(copies.original, old copies.original)
   claim @is_revision_of(before, withdrawals, [])
   claim every link: Link {
     @is_accepted(link)
@@ -175,8 +177,7 @@ fn Crosswalk.withdraw_all(edit self, withdrawals: [Link], edit copies: RowCopies
     @held.remove(link)
   }
 
-  for link in leaving { copies.add(link.first, @accepted.partition) }
-  members = @accepted.remove(leaving)
+  members = remove(edit @accepted, leaving, edit copies)
 
   candidates = @held.touching(members)
   spec remaining = @accepted
@@ -202,6 +203,7 @@ fn Crosswalk.withdraw_all(edit self, withdrawals: [Link], edit copies: RowCopies
 
     invariant keeps_order(before.held, @held)
     invariant before.ranks_in_order(@accepted.links, withdrawals, [])
+    invariant copies.covers(@accepted.partition) and identical(copies.original, old copies.original)
     invariant every link in released { candidates[..at].has(link) }
     invariant every waiting: Link {
       if @held.has(waiting) and not candidates[at..].has(waiting) {
@@ -242,6 +244,8 @@ fn Crosswalk.withdraw_all(edit self, withdrawals: [Link], edit copies: RowCopies
 fn Crosswalk.assert_all(edit self, assertions: [Link], edit copies: RowCopies) {
   spec before = old self
 
+  proved require copies.covers(@accepted.partition)
+  claim copies.covers(@accepted.partition) and identical(copies.original, old copies.original)
   claim @is_revision_of(before, [], assertions)
   claim every link: Link {
     @has(link) == (before.has(link) or assertions.has(link))
@@ -264,6 +268,7 @@ fn Crosswalk.assert_all(edit self, assertions: [Link], edit copies: RowCopies) {
     }
 
     invariant before.ranks_in_order(@accepted.links, [], assertions)
+    invariant copies.covers(@accepted.partition) and identical(copies.original, old copies.original)
     invariant before.ranks_in_order(@held, [], assertions)
     invariant every waiting: Link {
       if @held.has(waiting) {
@@ -286,9 +291,31 @@ fn Crosswalk.assert_all(edit self, assertions: [Link], edit copies: RowCopies) {
   }
 }
 
+fn remove(edit accepted: Assembly, leaving: [Link], edit copies: RowCopies) -> List<Identifier> {
+  proved require copies.covers(accepted.partition)
+  claim copies.covers(accepted.partition) and identical(copies.original, old copies.original)
+  claim every other: Link {
+    accepted.links.has(other) == (not leaving.has(other) and (old accepted).links.has(other))
+  }
+
+  claim only_splits((old accepted).partition, accepted.partition, result)
+  claim keeps_order((old accepted).links, accepted.links)
+
+  for at, link in leaving {
+    invariant copies.covers(accepted.partition) and identical(copies.original, old copies.original)
+    invariant every done in leaving[..at] { copies.has(done.first) }
+
+    copies.add(link.first, accepted.partition)
+  }
+
+  accepted.remove(leaving)
+}
+
 fn accept(edit accepted: Assembly, link: Link, edit copies: RowCopies) {
   proved require not accepted.links.has(link)
   proved require not accepted.partition.would_clash(link.first, link.second)
+  proved require copies.covers(accepted.partition)
+  claim copies.covers(accepted.partition) and identical(copies.original, old copies.original)
   claim every other: Link {
     accepted.links.has(other) == (other == link or (old accepted).links.has(other))
   }
@@ -303,9 +330,11 @@ fn accept(edit accepted: Assembly, link: Link, edit copies: RowCopies) {
 }
 
 // Whether a report has just what differs between two tables, with each list in its order.
-spec fn is_report_of(report: Report, before: Crosswalk, after: Crosswalk) -> Bool {
+internal spec fn is_report_of(report: Report, before: Crosswalk, after: Crosswalk) -> Bool {
   after.alone_accepts(report.gained, before)
     and before.alone_accepts(report.lost, after)
+    and are_only_in(report.old_rows, before.accepted.partition, after.accepted.partition)
+    and are_only_in(report.new_rows, after.accepted.partition, before.accepted.partition)
     and after.are_current_refusals(report.newly_held)
     and every link: Link {
       (any refusal in report.newly_held { refusal.link == link })

@@ -32,8 +32,50 @@ internal fn Row.of(identifier: Identifier, partition: Partition) -> Row {
 
 // Sorts rows by their first identifiers.
 internal fn sorted_rows(take rows: List<Row>) -> List<Row> {
+  claim is_permutation(result, old rows)
+  claim if (old rows).all_distinct(row => row.identifiers[0]) { are_sorted(result) }
+
   rows.sort_by(row => (row.identifiers[0].system[..], row.identifiers[0].value[..]))
   rows
+}
+
+// Whether this is the whole of one of a partition's rows of two or more identifiers.
+internal spec fn Row.is_in(self, partition: Partition) -> Bool {
+  @identifiers.size >= 2 and every other: Identifier {
+    @identifiers.has(other) == partition.is_together(@identifiers[0], other)
+  }
+}
+
+// Whether the rows are sorted by their first identifiers, and none is repeated.
+internal spec fn are_sorted(rows: [Row]) -> Bool {
+  every at in 1..rows.size { rows[at - 1].identifiers[0] < rows[at].identifiers[0] }
+}
+
+internal proof fn same_members_same_row(one: Row, other: Row) {
+  require every identifier: Identifier {
+    one.identifiers.has(identifier) == other.identifiers.has(identifier)
+  }
+
+  claim one == other
+
+  same_members_sorted(
+    one.identifiers,
+    other.identifiers,
+    (left, right) => left.system < right.system,
+  )
+}
+
+internal proof fn rows_start_differently(rows: [Row], partition: Partition) {
+  require rows.all_distinct(row => row), every row in rows { row.is_in(partition) }
+  claim rows.all_distinct(row => row.identifiers[0])
+
+  prove every one in rows {
+    every other in rows {
+      if one.identifiers[0] == other.identifiers[0] { one == other }
+    }
+  } by {
+    same_members_same_row(one, other)
+  }
 }
 
 // Returns the value in a system's column, or none if it's blank.
