@@ -82,6 +82,20 @@ pub proof fn a_report_updates_a_copy_of_the_rows(
   rows_are_the_whole_rows(after, row)
 }
 
+// Repeating a reload succeeds, even with a limit of 0, and leaves every link as it was.
+pub fn repeating_a_reload_changes_nothing(
+  take table: Crosswalk,
+  source: Str,
+  feed: [Link],
+) -> ProofOnly<Bool> {
+  claim result
+
+  _ = table.reload(source, feed) catch _ { return proof_only(true) }
+  spec once = table
+  _ = table.reload(source, feed, limit: 0) catch _ { return proof_only(false) }
+  proof_only(table.is_part_of(once) and once.is_part_of(table))
+}
+
 // A format writes a value's stand-in, and makes the value from that again when it's read.
 pub proof fn what_is_saved_reads_back(identifier: Identifier, link: Link) {
   claim Identifier.from_stand_in(identifier.stand_in()) == identifier

@@ -140,3 +140,20 @@ proof fn lowest_rank_goes_last(
 
   claim before.ranks_in_order(grown, withdrawals, assertions)
 }
+
+proof fn nothing_new_changes_nothing(
+  before: Crosswalk,
+  after: Crosswalk,
+  withdrawals: [Link],
+  assertions: [Link],
+) {
+  require after.is_revision_of(before, withdrawals, assertions)
+  claim if withdrawals.is_empty() and every link in assertions { before.has(link) } {
+    after.is_part_of(before) and before.is_part_of(after)
+  } by {
+    rows_follow_links(before, after)
+    prove every link: Link { after.is_held(link) or not before.is_held(link) }
+    no_link_is_in_both_lists(before)
+    no_link_is_in_both_lists(after)
+  }
+}

@@ -76,6 +76,13 @@ pub fn Crosswalk.reload(edit self, source: Str, feed: [Link], limit: Size? = non
     }
   }
 
+  // A feed that the source has already, in any order, changes nothing.
+  claim if every link: Link {
+    feed.has(link) == (before.has(link) and link.source == source)
+  } {
+    succeeds and @is_part_of(before) and before.is_part_of(self)
+  }
+
   if feed.first_where(link => link.source != source) is some(link) {
     fail WrongSource { link, source }
   }
@@ -86,7 +93,9 @@ pub fn Crosswalk.reload(edit self, source: Str, feed: [Link], limit: Size? = non
     fail TooManyWithdrawals { count: withdrawals.size, limit: most }
   }
 
-  @apply(withdrawals, feed)
+  report = @apply(withdrawals, feed)
+  proof nothing_new_changes_nothing(before, self, withdrawals, feed)
+  report
 }
 
 // Lets other sources' held links in ahead of this source's links, by a revision that withdraws all
