@@ -35,17 +35,70 @@ it's in W-17
 ```
 demo/main.stet is a longer program, which prints the table too.
 
+## Reloading a feed
+When a source resends its whole feed, `reload` makes the change in one step and reports what it did.
+
+```stet
+import local/crosswalk { Crosswalk, Identifier, Link }
+
+fn stocked(product: Text, bin: Text, source: Text) -> Link {
+  Link(Identifier("shop", product), Identifier("wh", bin), source)
+}
+
+fn main() {
+  var table = Crosswalk.new()
+  _ = table.reload("feed", [stocked("A", "1", "feed"), stocked("B", "2", "feed")])
+  _ = table.reload("audit", [stocked("A", "3", "audit")])
+
+  // If the feed has been cut off, and lacks more than 100 links, this fails and changes nothing.
+  tonight = [stocked("A", "4", "feed"), stocked("B", "2", "feed")]
+  report = table.reload("feed", tonight, limit: 100)
+
+  for link in report.gained { Console.print("gained {link}") }
+  for link in report.lost { Console.print("lost {link}") }
+  for refusal in report.newly_held { Console.print("{refusal}") }
+  for row in report.old_rows { Console.print("old row {row}") }
+  for row in report.new_rows { Console.print("new row {row}") }
+}
+```
+```text
+gained shop:A = wh:3 (audit)
+lost shop:A = wh:1 (feed)
+refused shop:A = wh:4 (feed)
+  wh:3 clashes with wh:4: wh:3 -[audit]- shop:A -[feed]- wh:4
+old row shop:A, wh:1
+new row shop:A, wh:3
+```
+The audit's link was already waiting, so it got in ahead of the feed's new one. B's link was in both
+feeds, so it keeps its age and isn't reported.
+
+`revise`, `reload` and `give_way` each return a `Report`, which compares only the table before the
+call with the table after it.
+
+| Field | What it lists |
+|-|-|
+| `gained` | Links accepted after but not before, in the order they were accepted. |
+| `lost` | Links accepted before but not after, in their former order. |
+| `newly_held` | A `Refusal` for each link held after but not before, oldest first, as things stand after the call. |
+| `old_rows`, `new_rows` | Rows of two or more identifiers that exist only before, and only after, sorted as in `rows()`. |
+
+To keep a copy of the rows up to date, take the old rows out of it and put the new rows in.
+
 ## Calls
 | Call | What it does |
 |-|-|
 | `assert_link(link)` | Returns `:accepted` or `:held(refusal)`. Asserting a link again changes nothing. |
 | `withdraw(link)` | Removes an accepted or a held link, and returns the held links that get in as a result, oldest first. It fails with `UnknownLink` if the table doesn't have the link. |
+| `revise(withdrawals, assertions)` | Removes all the withdrawals, then retries the held links, oldest first, and then makes the assertions in order. A repeat in a list counts once, where it first appears, and a link in both lists is asserted anew. It fails with `UnknownLink` for the first withdrawal that the table doesn't have. |
+| `reload(source, feed, limit)` | Revises the table by withdrawing the source's links that the feed lacks, and asserting the feed. An empty feed drops the source. It fails with `WrongSource` for the first link from another source, or else with `TooManyWithdrawals` if it would withdraw more links, accepted or held, than the optional `limit`. |
+| `give_way(source)` | Lets others' held links in ahead of a source, by a revision with its links as both lists. Nothing is remembered for later calls. |
 | `translate(identifier, system)` | Returns that system's identifier for the same thing, or none. |
 | `explain_translation(identifier, system)` | Returns a shortest `Chain` of links to it, or none. |
 | `refusal(link)` | Says what blocks a link now, or returns none. It needn't have been asserted. |
 | `row(identifier)`, `share_a_row(one, other)` | Returns one `Row`, or tests a pair. `row.get(system)` reads a column. |
 | `rows()`, `systems()` | List the rows of two or more identifiers, and their columns, both sorted. |
 | `accepted_links()`, `held_links()` | List the links, in the order they were accepted or held. |
+| `links_from(source)` | Lists a source's accepted links, and then its held ones, each in that order. |
 | `is_accepted(link)`, `is_held(link)` | Say how one link stands. |
 
 A `Refusal` has the `link`, and in `clashes` a `Clash` for each system that has one. A `Clash` has the two
@@ -56,6 +109,11 @@ identifiers, `first` and `second`, and the `chain` that connects them through th
   their case first if you need to.
 - A link has no direction, but the same pair from another source is another link.
 - A held link that's refused again keeps its place in the queue.
+- A call that fails changes nothing.
+- Printed forms are for reading and not for parsing. Nothing in them is quoted, so a colon or a line
+  break in a system, a value or a source makes them ambiguous. Read the fields instead.
+- Only identifiers and links have a saved form. To store a row, a refusal or a report, copy its
+  fields to a record of your own.
 - To save a table, pass `accepted_links() + held_links()` to `json.encode` or `bytes.encode`. To
   restore it, read them back as a `List<Link>`, and assert them in that order in a new table. A link
   is a nested record, so for a flat format such as CSV, copy its five parts to a record of your own.
@@ -68,9 +126,13 @@ and a refusal then builds a chain for each clash. That's slow only for very wide
 
 Withdrawing a link takes nearly constant time on average if it's held, or if another source links the
 same pair. Withdrawing any other reads the pairs of its row, and retries each held link that touches
-the row. So to clear out many links of one identifier, withdraw the held ones first. In the order they
-were asserted, 8,000 links that compete for one identifier take several seconds, and twice as many
-take four times as long.
+the row. So use `revise` to withdraw many links. One at a time, in the order they were asserted, 8,000
+links that compete for one identifier take several seconds, and twice as many take four times as long.
+
+`revise`, `reload`, `give_way` and `links_from` take time for the links that are named or belong to the
+source, their rows, and the held links that touch those rows, and not for the rest of the table. Each
+newly held link in a report costs one refusal. Dropping 100,000 links that compete for one identifier
+takes about 0.2 s, which is less than asserting them did.
 
 A table of 300,000 links between short identifiers takes about 430 MB.
 
@@ -86,8 +148,19 @@ A table of 300,000 links between short identifiers takes about 430 MB.
   pushed out. Asserting a link again changes nothing, and nor does a withdrawal that fails.
 - Every held link is blocked right now. Held links get in oldest first, and none stays held because
   a younger one was let in ahead of it.
-- The lists of rows, columns, accepted links and held links have just what they should, in the
-  orders given above.
+- The lists of rows, columns, accepted links, held links and a source's links have just what they
+  should, in the orders given above.
+- A revision, a reload or giving way leaves just the links that weren't withdrawn and those that
+  were asserted, and pushes out no accepted link that wasn't withdrawn. A link ends up held only if
+  links that go before it block it: those that stayed accepted, then the waiting ones, oldest first,
+  and then the assertions in order. The accepted and the held links are each listed in that order.
+- Those calls fail just when the table of calls says, with the right link or numbers, and then
+  change nothing.
+- After a reload, the source's links are exactly the feed, and no other source's link has been
+  dropped or pushed out. Repeating it succeeds, and leaves the same links in the same order.
+- A report has just the links and rows that differ, in the orders given above, and its refusals are
+  right for the table after the call. Taking its old rows out of the earlier `rows()` and putting its
+  new rows in gives the later `rows()`, and no row is in both lists.
 - Systems, values and sources are kept and compared exactly, and a link has no direction.
 - A list of links that's written as JSON or as bytes reads back unchanged. Asserting a table's
   accepted and then its held links in a new table gives the same links, order and rows.
@@ -98,18 +171,20 @@ The proofs assume that Stet's standard library is right, and that memory doesn't
 
 ## What's only tested
 - Which of two equally short chains is shown.
-- The printed forms, including the text of `UnknownLink`.
+- The printed forms, including the text of each failure.
 - That files saved by an earlier version are still read. No format but JSON and bytes is tested.
 - That a withdrawal spends no time on held links that don't touch its row. Its retry loop is proved
   to leave them alone, but no claim stops other code from reading them.
-- How long calls take. test/costs.stet times translating, joining, explaining, refusing and
-  withdrawing in a small table and in one 200 times its size. It fails if a call is ten times slower
-  than the costs above allow, so it won't notice a small slowdown, or one that's the same at each size.
+- How long calls take. test/costs.stet times translating, joining, explaining, refusing, withdrawing,
+  listing a source, revising, reloading and giving way in a small table and in one 200 times its
+  size. It fails if a call is ten times slower than the costs above allow, so it won't notice a small
+  slowdown, or one that's the same at each size. test/large_tables.stet fails if dropping those
+  100,000 links takes five times as long as asserting them.
 
 The tests also compare the package with a slow model of the spec, over random steps. Memory was
 measured by hand, and nothing checks it.
 
 ## What's checked at run time
-`stet add` says that the package has 5 calls of `panic`. Four are internal checks, which are proved
-never to fail. The fifth stops a table that has used up its 2^63 numbers for links or for rows,
+`stet add` says that the package has 6 calls of `panic`. Five are internal checks, which are proved
+never to fail. The sixth stops a table that has used up its 2^63 numbers for links or for rows,
 which would take centuries of nonstop calls.
