@@ -78,8 +78,9 @@ pub proof fn a_report_updates_a_copy_of_the_rows(
     == ((before.rows().has(row) and not report.old_rows.has(row)) or report.new_rows.has(row))
   claim not (report.old_rows.has(row) and report.new_rows.has(row))
 
+  // A report compares whole rows, and those are what the earlier table lists.
   rows_are_the_whole_rows(before, row)
-  rows_are_the_whole_rows(after, row)
+  rows_are_the_whole_rows(after, row)  // The same goes for the later table.
 }
 
 // Repeating a reload succeeds, even with a limit of 0, and leaves every link as it was.

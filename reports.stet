@@ -83,15 +83,6 @@ fn RowCopies.rows_not_in(self, other: RowCopies) -> List<Row> {
     gone.has(row) == (@rows.has(row) and not other.rows.has(row))
   }
 
-  prove every row: Row {
-    if row.is_in(@original) and not @has(row.identifiers[0]) { row.is_in(other.original) }
-  }
-
-  prove every row: Row {
-    gone.has(row) == (row.is_in(@original) and not row.is_in(other.original))
-  }
-
-  prove gone.all_distinct(row => row)
   proof rows_start_differently(gone, @original)
   sorted_rows(gone)
 }

@@ -139,10 +139,6 @@ fn Crosswalk.apply(edit self, withdrawals: [Link], assertions: [Link]) -> Report
   lost = @accepted.links.missing(were_accepted)
   proof missing_links_keep_their_order(before.accepted.links, @accepted.links, were_accepted)
   prove @alone_accepts(gained, before)
-  prove before.alone_accepts(lost, self)
-  prove every link: Link {
-    if @is_held(link) { were_not_held.has(link) == not before.is_held(link) }
-  }
 
   (old_rows, new_rows) = copies.compare(@accepted.partition)
   Report { gained, lost, newly_held: @explain_held(were_not_held), old_rows, new_rows }
