@@ -117,6 +117,8 @@ pub fn Crosswalk.give_way(edit self, source: Str) -> Report {
   @apply(given, given)
 }
 
+// Makes a revision that its caller has checked. Only the links that it names or releases can
+// change, so the report compares just those.
 fn Crosswalk.apply(edit self, withdrawals: [Link], assertions: [Link]) -> Report {
   spec before = old self
 
@@ -296,6 +298,7 @@ fn Crosswalk.assert_all(edit self, assertions: [Link], edit copies: RowCopies) {
   }
 }
 
+// A revision changes rows only through this and `accept`, which copy each row first.
 fn remove(edit accepted: Assembly, leaving: [Link], edit copies: RowCopies) -> List<Identifier> {
   proved require copies.covers(accepted.partition)
   claim copies.covers(accepted.partition) and identical(copies.original, old copies.original)
