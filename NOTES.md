@@ -1,7 +1,10 @@
 # Notes
 
 ## Open questions about the spec
-None.
+- **Should a rename to a value that's already in use always fail?** The ticket doesn't mention one.
+  For now it goes ahead, as the ticket's words say, so the two identifiers become one and their rows
+  are joined. It fails only where that would break rule 1. The risk is that a wrong number joins two
+  different things whose rows share no other system, and renaming back doesn't part them.
 
 ## Rules that must always hold
 1. No row holds two identifiers from one system, and no identifier is in two rows.
@@ -11,7 +14,7 @@ None.
 4. A link is refused only for a real clash, and the refusal names the clashing identifiers and the
    links that connect them.
 5. A link that I asserted is either accepted or held until I withdraw it, by name or by reloading
-   its source without it.
+   its source without it. A rename only changes what it's called.
 6. No link stays held once nothing blocks it, and held links are retried oldest first.
 7. A table that I save and restore has the same links, spelled the same way and in the same order.
 8. If I take a report's old rows out of my copy of the rows and put its new rows in, I have exactly
@@ -19,6 +22,8 @@ None.
 9. A call that fails changes nothing.
 10. After a reload that succeeds, the source's links are exactly the feed, other sources have lost
     none, and repeating it changes nothing.
+11. After a rename to another value succeeds, no link names the old identifier, and every link that
+    did is in the table under the new one, from the same source.
 
 ## Other rules
 - A link between two identifiers of one system is held until it's withdrawn, though it can never be
@@ -42,6 +47,15 @@ None.
 - A report compares only the table before the call with the table after it.
 - Those calls take time for the links named or belonging to the source, their rows and the held
   links that touch those rows, and not for the rest of the table.
+- A rename gives an identifier a new value in its own system, in every link that names it. Each link
+  keeps its age, and nothing is remembered. It returns a revision's report, and takes time for the
+  identifier's links, their rows and the held links that touch those rows.
+- A rename fails if no link names the identifier. Otherwise, renaming it to its own value changes
+  nothing.
+- A rename to a value that's in use fails if the two rows share another system (rule 1), and names
+  the first such pair by system. Otherwise it joins them, and the held links between them get in,
+  oldest first, as the newest accepted links (rule 6). Links that become the same link count once,
+  in the place of whichever was ahead: the accepted one, or else the older.
 - An identifier that no accepted link joins to another is in a row by itself, which `rows()` leaves
   out. In its own system any identifier translates to itself, by a chain with no links.
 - A link from an identifier to itself is accepted, and changes no row.
