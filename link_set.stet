@@ -12,7 +12,7 @@ pub type LinkSet {
   by_serial: Map<Serial, Link>,
   by_pair: Map<(Identifier, Identifier), Serials>,
   by_end: Map<Identifier, Set<Serial>>,  // Only the links that lead their pairs.
-  by_source: Map<Text, Serials>,
+  by_source: Map<Text, Set<Serial>>,
   next_serial: Serial,
 }
   claim every link, serial in @serials { @by_serial.get(serial) == link }
@@ -26,7 +26,6 @@ pub type LinkSet {
     (@by_source.get(source) is some(given) and given.has(serial))
       == (@by_serial.get(serial) is some(link) and link.source == source)
   }
-  claim every _, given in @by_source { given.is_below(@next_serial) }
   claim every end: Identifier, serial: Serial {
     is_listed(@by_end, end, serial)
       == (@by_serial.get(serial) is some(link)
@@ -73,7 +72,7 @@ pub fn LinkSet.add(edit self, link: Link) {
   @next_serial = next_number(serial)
   @serials[link] = serial
   @by_serial[serial] = link
-  @by_source.get_or_insert(link.source, Serials.new()).push(serial)
+  @by_source.get_or_insert(link.source, Set()).add(serial)
   edit sources = @by_pair.get_or_insert(link.pair(), Serials.new())
   if sources.oldest() is none { list(edit @by_end, link, serial) }
   sources.push(serial)
@@ -89,8 +88,8 @@ pub fn LinkSet.remove(edit self, link: Link) {
   unlist(edit @by_end, link.second, serial)
 
   edit given = @by_source[link.source]
-  given.remove(serial)
-  if given.oldest() is none { @by_source.swap_remove(link.source) }
+  given.swap_remove(serial)
+  if given.is_empty() { @by_source.swap_remove(link.source) }
 
   pair = link.pair()
   @by_pair[pair].remove(serial)
@@ -153,7 +152,7 @@ pub fn LinkSet.from_source(self, source: Str) -> List<Link> {
   claim @is_oldest_first(result)
 
   given = @by_source.get(source) else return []
-  @oldest_first(Set.of(given.all()))
+  @oldest_first(given)
 }
 
 // Returns the links that have an end among these identifiers, oldest first.
