@@ -70,6 +70,11 @@ pub fn LinkSet.add(edit self, link: Link) {
   if @has(link) { return }
   serial = @next_serial
   @next_serial = next_number(serial)
+  @insert(link, serial)
+}
+
+// Adds a link at a given age. It has to be the newest of its pair.
+fn LinkSet.insert(edit self, link: Link, serial: Serial) {
   @serials[link] = serial
   @by_serial[serial] = link
   @by_source.get_or_insert(link.source, Set()).add(serial)
@@ -97,6 +102,19 @@ pub fn LinkSet.remove(edit self, link: Link) {
     list(edit @by_end, link, leader)
   } else {
     @by_pair.swap_remove(pair)
+  }
+}
+
+// Puts `to` in place of `from` in every link, and leaves each at its age. Of links that become the
+// same, only the oldest stays.
+pub fn LinkSet.rename(edit self, from: Identifier, to: Identifier) {
+  // The links of `to` come out as well, so that pairs that merge are refilled oldest first.
+  moving = @touching([from, to])
+  serials = moving.map(link => @serials[link])
+  for link in moving { @remove(link) }
+  for at, link in moving {
+    renamed = link.renamed(from, to)
+    if not @has(renamed) { @insert(renamed, serials[at]) }
   }
 }
 

@@ -46,3 +46,32 @@ test "nothing is left of a removed link" {
   expect set.serials.is_empty() and set.by_serial.is_empty() and set.by_end.is_empty()
   expect set.by_pair.is_empty() and set.by_source.is_empty()
 }
+
+test "a renamed link keeps its place, and is found only by its new end" {
+  new_bin = Identifier("warehouse", "W9")
+  renamed = [Link(new_bin, sku, "feed"), Link(supplied, new_bin, "audit")]
+  var set = set_of([feed, invoice, audit])
+  set.rename(bin, new_bin)
+  expect set.all() == [renamed[0], invoice, renamed[1]]
+  expect set.touching([new_bin]) == renamed and set.from_source("feed") == renamed[..1]
+  expect not set.by_end.has(bin) and set.by_pair.size == 3
+}
+
+test "pairs that a rename merges are led by their oldest link, and a repeat is dropped" {
+  other_bin = Identifier("warehouse", "W2")
+  (from, to) = each((bin, other_bin), (other_bin, bin))
+  var set = set_of([
+    Link(bin, sku, "a"),
+    Link(other_bin, sku, "b"),
+    Link(bin, sku, "c"),
+    Link(other_bin, sku, "a"),
+  ])
+
+  set.rename(from, to)
+  merged = ["a", "b", "c"].map(source => Link(to, sku, source))
+  expect set.all() == merged and set.from_source("a") == merged[..1]
+  for link in merged {
+    expect set.leaders_touching([sku]) == [link]
+    set.remove(link)
+  }
+}

@@ -42,6 +42,10 @@ pub fn Identifier.new(take system: Text, take value: Text) -> Identifier {
   Identifier { system, value }
 }
 
+internal fn Identifier.renamed(self, from: Identifier, to: Identifier) -> Identifier {
+  if self == from { to } else { self }
+}
+
 // A source's word that two identifiers name the same thing. A link has no direction, so its ends
 // are kept in sorted order, and it's equal to the link that names them the other way around.
 pub type Link {
@@ -105,6 +109,11 @@ internal fn Link.other_end(self, end: Identifier) -> read Identifier {
   claim if @touches(end) { @connects(end, result) }
 
   if @first == end { @second } else { @first }
+}
+
+// Returns the same source's link, with `to` at each end that was `from`.
+internal fn Link.renamed(self, from: Identifier, to: Identifier) -> Link {
+  Link(@first.renamed(from, to), @second.renamed(from, to), @source)
 }
 
 // A way from one identifier to another. Each link connects the identifier at its own position to

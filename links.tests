@@ -19,3 +19,11 @@ test "a chain follows links from either end" {
   expect chain.start() == bin and chain.end() == part
   expect "{chain}" == "warehouse:W1 -[feed]- shop:S1 -[invoice]- supplier:P1"
 }
+
+test "a link is renamed at either end or both, in just one system" {
+  bin = Identifier("warehouse", "1")
+  new_bin = Identifier("warehouse", "9")
+  other = each(Identifier("shop", "1"), Identifier("warehouse", "5"), Identifier("yard", "1"))
+  expect Link(bin, other, "feed").renamed(bin, new_bin) == Link(other, new_bin, "feed")
+  expect Link(bin, bin, "feed").renamed(bin, new_bin) == Link(new_bin, new_bin, "feed")
+}
