@@ -105,6 +105,15 @@ pub fn Assembly.remove_spare(edit self, link: Link) {
   @links.remove(link)
 }
 
+// Puts `to` in place of `from` in every link, and rebuilds the row of `from` from its renamed
+// links. That joins it to any row that `to` has already.
+pub fn Assembly.rename(edit self, from: Identifier, to: Identifier) {
+  moved = @links.leaders_touching(@partition.members(from)).map(link => link.renamed(from, to))
+  @partition.dissolve(from)
+  @links.rename(from, to)
+  for link in moved { @partition.join(link.first, link.second) }
+}
+
 // Returns the routes to an identifier from the rest of its row.
 pub fn Assembly.routes_to(self, goal: Identifier) -> Routes {
   claim result.goal == goal and result.uses_only(@links) and result.has_no_shortcut(@links)

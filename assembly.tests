@@ -21,3 +21,15 @@ test "a row that loses several links is rebuilt once, from those that remain" {
   expect assembly.links.all() == [audit]
   expect assembly.partition.members(bin).sorted() == [supplied, bin]
 }
+
+test "a renamed identifier takes the old one's place in its row, and brings its own" {
+  new_bin = Identifier("warehouse", "W9")
+  barcode = Identifier("gtin", "G1")
+  var assembly = Assembly.new()
+  for link in [feed, invoice, Link(barcode, new_bin, "audit")] { assembly.add(link) }
+  assembly.rename(bin, new_bin)
+  expect assembly.partition.members(new_bin).sorted() == [barcode, sku, supplied, new_bin]
+  expect assembly.partition.members(bin) == [bin]
+  expect assembly.routes_to(supplied).chain_from(new_bin).links
+    == [Link(new_bin, sku, "feed"), invoice]
+}
