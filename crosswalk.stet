@@ -9,7 +9,7 @@ pub module
 must only panic explicitly
 must terminate
 
-part ranks, revisions
+part ranks, renames, revisions
 
 import ./assembly { Assembly, fewer_links_join_less, only_splits }
 import ./counters { next_number }

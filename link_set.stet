@@ -48,6 +48,11 @@ pub fn LinkSet.new() -> LinkSet {
 
 pub fn LinkSet.has(self, link: Link) -> Bool { @serials.has(link) }
 
+// Whether some link has this identifier at an end.
+pub fn LinkSet.names(self, identifier: Identifier) -> Bool {
+  @by_end.get(identifier) is some(serials) and not serials.is_empty()
+}
+
 // Whether a source other than the link's own links the same pair.
 pub fn LinkSet.has_other_source(self, link: Link) -> Bool {
   proved require @has(link)

@@ -1,7 +1,9 @@
 // The printed forms, as a caller sees them. The parts have capitals and spaces, which have to be
 // printed as they are.
 
-import crosswalk { Crosswalk, TooManyWithdrawals, UnknownLink, WrongSource }
+import crosswalk {
+  Crosswalk, RenameClash, TooManyWithdrawals, UnknownIdentifier, UnknownLink, WrongSource,
+}
 import ./helpers { id, link, table_of }
 
 test "an unknown link is named in the failure, and in its text" {
@@ -24,6 +26,15 @@ test "a reload's failures say what was wrong" {
 
   too_many = TooManyWithdrawals { count: 2, limit: 1 }
   expect "{too_many}" == "the reload would withdraw 2 of the source's links, but the limit is 1"
+}
+
+test "a rename's failures say what was wrong" {
+  identifier = id("Warehouse:W 1")
+  expect "{UnknownIdentifier { identifier }}" == "can't rename Warehouse:W 1, which no link names"
+
+  clash = RenameClash { identifier, value: "W 2", first: id("Shop:Pot"), second: id("Shop:Kettle") }
+  expect "{clash}"
+    == "can't rename Warehouse:W 1 to W 2, since Shop:Pot would clash with Shop:Kettle"
 }
 
 test "rows, chains and refusals are printed with each part as it was given" {

@@ -1,0 +1,140 @@
+import crosswalk { RenameClash, UnknownIdentifier }
+import ./helpers { Summary, id, link, summary, table_of }
+
+test "a bin is renumbered" {
+  given = [link("shop:A", "wh:1"), link("shop:B", "wh:2"), link("gtin:G", "wh:1", "audit")]
+  renamed = [link("shop:A", "wh:9"), link("gtin:G", "wh:9", "audit")]
+  var table = table_of(given)
+  expect summary(table.rename(id("wh:1"), "9")) == Summary {
+    gained: renamed,
+    lost: [given[0], given[2]],
+    old_rows: ["gtin:G, shop:A, wh:1"],
+    new_rows: ["gtin:G, shop:A, wh:9"],
+  }
+
+  expect table.accepted_links() == [renamed[0], given[1], renamed[1]]
+  expect table.explain_translation(id("gtin:G"), "shop")?.identifiers
+    == [id("gtin:G"), id("wh:9"), id("shop:A")]
+  expect table.translate(id("wh:1"), "shop") is none
+}
+
+test "a waiting link doesn't slip in" {
+  audit = link("shop:A", "wh:1", "audit")
+  scraped = link("shop:A", "wh:2", "scrape")
+  var table = table_of([audit, scraped])
+  expect summary(table.rename(id("wh:1"), "9")) == Summary {
+    gained: [link("shop:A", "wh:9", "audit")],
+    lost: [audit],
+    old_rows: ["shop:A, wh:1"],
+    new_rows: ["shop:A, wh:9"],
+  }
+
+  expect table.held_links() == [scraped]
+  refusal = table.refusal(scraped) else panic("it's held")
+  expect refusal.clashes.map(clash => (clash.first, clash.second)) == [(id("wh:9"), id("wh:2"))]
+}
+
+test "a held link keeps its age" {
+  blocker = link("shop:A", "wh:1")
+  till = link("shop:A", "wh:3", "till")
+  renamed = link("shop:A", "wh:9", "audit")
+  var table = table_of([blocker, link("shop:A", "wh:2", "audit"), till])
+  expect summary(table.rename(id("wh:2"), "9"))
+    == Summary { newly_held: [(renamed, ["wh:1 with wh:9"])] }
+  expect table.withdraw(blocker) == [renamed] and table.held_links() == [till]
+}
+
+test "a rename reaches every source and both ends, in one system" {
+  var table = table_of([
+    link("shop:1", "wh:1"),
+    link("shop:1", "wh:1", "audit"),
+    link("wh:1", "wh:1", "till"),
+    link("wh:1", "wh:5", "till"),
+  ])
+
+  _ = table.rename(id("wh:1"), "9")
+  expect table.accepted_links()
+    == [link("shop:1", "wh:9"), link("shop:1", "wh:9", "audit"), link("wh:9", "wh:9", "till")]
+  expect table.held_links() == [link("wh:5", "wh:9", "till")]
+  expect table.rows().map(row => "{row}") == ["shop:1, wh:9"]
+}
+
+test "nothing is remembered of a rename" {
+  var table = table_of([link("shop:A", "wh:1"), link("shop:B", "wh:2")])
+  _ = table.rename(id("wh:1"), "9")
+  feed = [link("shop:A", "wh:9"), link("shop:B", "wh:2")]
+  expect table.links_from("feed") == feed
+  expect summary(table.reload("feed", feed, limit: 0)) == Summary {}
+  expect table.assert_link(link("shop:C", "wh:1")) == :accepted
+  expect "{table.row(id("wh:1"))}" == "shop:C, wh:1"
+}
+
+test "with nothing to rename, the table stays as it was" {
+  given = [link("shop:A", "wh:1")]
+  var table = table_of(given)
+  match each("8", "7", "1") {
+    "1" => expect summary(table.rename(id("wh:1"), "1")) == Summary {}
+    value => expect table.rename(id("wh:7"), value) fails UnknownIdentifier {
+      identifier: id("wh:7"),
+    }
+  }
+
+  expect table.accepted_links() == given and table.held_links().is_empty()
+  expect table.rows().map(row => "{row}") == ["shop:A, wh:1"]
+}
+
+test "a rename to a value in use fails if the two rows would clash" {
+  given = [
+    link("shop:A", "wh:1"),
+    link("maker:N", "shop:A"),
+    link("shop:B", "wh:2"),
+    link("maker:M", "wh:2"),
+  ]
+
+  var table = table_of(given)
+  expect table.rename(id("wh:1"), "2") fails RenameClash {
+    identifier: id("wh:1"),
+    value: "2",
+    first: id("maker:N"),
+    second: id("maker:M"),
+  }
+
+  expect table.accepted_links() == given and table.held_links().is_empty()
+  expect table.rows().map(row => "{row}") == ["maker:M, shop:B, wh:2", "maker:N, shop:A, wh:1"]
+}
+
+test "a rename to a value in use joins two rows, and lets in the links between them" {
+  between = link("gtin:G", "shop:A", "till")
+  alias = link("wh:1", "wh:2", "till")
+  barcode = link("gtin:G", "wh:2")
+  blocked = link("shop:B", "wh:2")
+  var table = table_of([link("shop:A", "wh:1"), barcode, between, alias])
+  expect summary(table.rename(id("wh:1"), "2")) == Summary {
+    gained: [link("shop:A", "wh:2"), between, link("wh:2", "wh:2", "till")],
+    lost: [link("shop:A", "wh:1")],
+    old_rows: ["gtin:G, wh:2", "shop:A, wh:1"],
+    new_rows: ["gtin:G, shop:A, wh:2"],
+  }
+
+  expect table.accepted_links()
+    == [link("shop:A", "wh:2"), barcode, between, link("wh:2", "wh:2", "till")]
+  expect table.held_links().is_empty() and table.assert_link(blocked) is :held(_)
+}
+
+test "links that a rename makes the same count once, where the one ahead was" {
+  (from, to) = each(("1", "2"), ("2", "1"))
+  unrelated = link("shop:C", "wh:3")
+  waiting = link("shop:C", "wh:4")
+  var table = table_of([
+    link("shop:A", "wh:1"),
+    unrelated,
+    link("shop:A", "wh:2"),
+    link("shop:C", "wh:1"),
+    waiting,
+    link("shop:C", "wh:2"),
+  ])
+
+  expect table.rename(id("wh:{from}"), to).newly_held.is_empty()
+  expect table.accepted_links() == [link("shop:A", "wh:{to}"), unrelated]
+  expect table.held_links() == [link("shop:C", "wh:{to}"), waiting]
+}
