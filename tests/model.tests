@@ -2,7 +2,8 @@
 // but two lists of links, and retries every held link after every withdrawal.
 
 import crosswalk {
-  Chain, Crosswalk, Identifier, Link, Refusal, Report, TooManyWithdrawals, UnknownLink, WrongSource,
+  Chain, Crosswalk, Identifier, Link, Refusal, RenameClash, Report, TooManyWithdrawals,
+  UnknownIdentifier, UnknownLink, WrongSource,
 }
 import random
 import ./helpers { Summary, summary, table_of }
@@ -55,6 +56,14 @@ fn Model.revise(edit self, withdrawals: [Link], assertions: [Link]) {
   @accepted.retain(link => not withdrawals.has(link))
   waiting = replace(edit @held, []).filter(link => not withdrawals.has(link))
   for link in waiting + assertions { @assert_link(link) }
+}
+
+// Asserts every link again, in order, under its new name.
+fn Model.rename(edit self, from: Identifier, to: Identifier) {
+  for link in replace(edit @accepted, []) + replace(edit @held, []) {
+    ends = [link.first, link.second].map(end => if end == from { to } else { end })
+    @assert_link(Link(ends[0], ends[1], link.source))
+  }
 }
 
 fn Model.links_from(self, source: Str) -> List<Link> {
@@ -167,6 +176,7 @@ type Step =
   | revise(List<Choice>, List<Choice>)
   | reload(Source, List<Choice>, u8?)
   | give_way(Source)
+  | rename(u8, u8)
 
 fn run_revision(edit table: Crosswalk, edit model: Model, withdrawals: [Link], assertions: [Link]) {
   before = copy model
@@ -203,6 +213,35 @@ fn run_reload(edit table: Crosswalk, edit model: Model, source: Text, feed: [Lin
   expect summary(table.reload(source, feed, limit: 0)) == Summary {}
 }
 
+fn run_rename(edit table: Crosswalk, edit model: Model, from: Identifier, to: Identifier) {
+  value = to.value
+  if not (model.accepted + model.held).any(link => link.first == from or link.second == from) {
+    expect table.rename(from, value) fails UnknownIdentifier { identifier: from }
+    return
+  }
+
+  for first in model.row(from) {
+    for second in model.row(to) {
+      if first.system == second.system and first != second and first != from {
+        expect table.rename(from, value) fails RenameClash {
+          identifier: from,
+          value,
+          first,
+          second,
+        }
+
+        return
+      }
+    }
+  }
+
+  before = copy model
+  model.rename(from, to)
+  report = table.rename(from, value)
+  expect_report(report, before, model)
+  expect report.lost.all(link => link.first == from or link.second == from)
+}
+
 fn run(steps: [Step]) {
   var table = Crosswalk.new(), model = Model {}
   for step in steps {
@@ -234,6 +273,11 @@ fn run(steps: [Step]) {
         links = before.links_from(source.name)
         model.revise(links, links)
         expect_report(table.give_way(source.name), before, model)
+      }
+      :rename(number, value) => {
+        from = numbered(number)
+        to = Identifier(from.system, "{Int(value) % value_count}")
+        run_rename(edit table, edit model, from, to)
       }
     }
 
@@ -288,6 +332,24 @@ test "the table agrees with the model over long runs of revisions" {
       1 => Step.reload(source, links, u8(rng.below(6)))
       2 => Step.give_way(source)
       else => Step.revise(random_choices(edit rng, 1, ends, source), links)
+    }
+  }))
+}
+
+fn random_end(edit rng: random.Rng, systems: Int) -> u8 {
+  u8(rng.below(systems) + system_count * rng.below(value_count))
+}
+
+// With two systems a rename often makes two links the same, and with five it often joins two rows.
+test "the table agrees with the model over long runs of renames" {
+  var rng = random.new(each(0..6))
+  systems = each(2, 3, 5)
+  run(List.filled_by(80, _ => {
+    one = random_end(edit rng, systems)
+    match rng.below(6) {
+      0 => Step.withdraw(u8(rng.below(256)))
+      1 | 2 => Step.rename(one, u8(rng.below(value_count)))
+      else => Step.assert_link(one, random_end(edit rng, systems), Source.all[rng.below(2)])
     }
   }))
 }
