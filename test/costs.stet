@@ -2,7 +2,7 @@
 // and in one that's at least a hundred times larger, where it mustn't take much longer. Comparing
 // the two keeps the check from depending on how fast the machine is.
 
-import crosswalk { Crosswalk, Identifier, Link }
+import crosswalk { Crosswalk, Identifier, Link, Report }
 
 const small = 100
 const large = 20_000
@@ -76,11 +76,21 @@ table Case                   | is_linear: Bool {
   list_a_small_source        | false
   reload_a_small_source      | false
   give_way_as_a_small_source | false
+  rename_in_a_short_row      | false
+  rename_a_held_end          | false
   explain_in_a_wide_row      | true
   refuse_in_a_wide_row       | true
   withdraw_from_a_wide_row   | true
   retry_a_long_queue         | true
   reload_a_large_source      | true
+  rename_in_a_wide_row       | true
+  rename_a_long_queue        | true
+}
+
+// Returns the report of the rename back.
+fn rename_and_back(edit table: Crosswalk, identifier: Identifier) -> Report {
+  _ = table.rename(identifier, "renamed")
+  table.rename(Identifier(identifier.system, "renamed"), identifier.value)
 }
 
 // Returns true if the table answered as it should, so that a case can't pass by doing nothing.
@@ -121,6 +131,12 @@ fn Case.run_once(self, edit table: Crosswalk, serial: Int) -> Bool {
     :give_way_as_a_small_source => {
       table.give_way("audit").lost.is_empty() and table.is_accepted(audited)
     }
+    :rename_in_a_short_row => {
+      // One is an early link of a large source, and the other is in the row with many sources.
+      rename_and_back(edit table, id("warehouse", 0)).gained.size == 1
+        and rename_and_back(edit table, listed.first).gained == [listed]
+    }
+    :rename_a_held_end => rename_and_back(edit table, id("supplier", 0)).newly_held.size == 1
     :explain_in_a_wide_row => table.explain_translation(hub, "spoke 0") is not none
     :refuse_in_a_wide_row => table.refusal(link(hub, id("spoke 0", 1))) is not none
     :withdraw_from_a_wide_row => {
@@ -138,6 +154,8 @@ fn Case.run_once(self, edit table: Crosswalk, serial: Int) -> Bool {
       lost = table.reload("feed", []).lost
       lost.size > 2 * small and table.reload("feed", feed).gained == lost
     }
+    :rename_in_a_wide_row => rename_and_back(edit table, hub).gained.size >= small
+    :rename_a_long_queue => rename_and_back(edit table, placeholder).newly_held.size >= small
   }
 }
 

@@ -87,6 +87,37 @@ fn halved_row() {
   check(report.new_rows.map(row => row.identifiers.size) == [products / 2 + 1], "half is left")
 }
 
+// Every bin is renumbered, while a link to another bin waits for each product.
+fn renumbered_warehouse() {
+  var table = Crosswalk.new()
+  for n in 0..products { _ = table.assert_link(link(id(0, n), id(1, n))) }
+  for n in 0..products {
+    _ = table.assert_link(link(id(0, n), id(1, (n + 1) % products)))
+  }
+
+  start = Clock.monotonic()
+  for n in 0..products { _ = table.rename(id(1, n), "{products + n}") }
+  Console.print("  renaming took {(Clock.monotonic() - start).ms()} ms")
+
+  renamed = List.filled_by(products, n => link(id(0, n), id(1, products + n)))
+  check(table.accepted_links() == renamed, "the same links are accepted, in the same order")
+  check(table.held_links().size == products, "the others still wait")
+}
+
+// Many sources take turns to give a product two wrong bins, which then become one.
+fn merged_queues() {
+  var table = Crosswalk.new()
+  _ = table.assert_link(link(id(0, 0), id(1, 0)))
+  for n in 0..products {
+    _ = table.assert_link(Link(id(0, 0), id(1, 1 + n % 2), "invoice {n}"))
+  }
+
+  check(table.rename(id(1, 1), "2").newly_held.size == products / 2, "half are renamed")
+
+  vouched = List.filled_by(products, n => Link(id(0, 0), id(1, 0), "invoice {n}"))
+  check(table.rename(id(1, 2), "0").gained == vouched, "they all get in, oldest first")
+}
+
 // Many sources vouch for one pair, and then take it back.
 fn many_sources() {
   var table = Crosswalk.new()
@@ -120,6 +151,8 @@ fn main() {
   timed("dropped placeholder", dropped_placeholder)
   timed("sloppy scrape", sloppy_scrape)
   timed("halved row", halved_row)
+  timed("renumbered warehouse", renumbered_warehouse)
+  timed("merged queues", merged_queues)
   timed("many sources", many_sources)
   timed("wide rows", wide_rows)
 }
