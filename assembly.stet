@@ -1,6 +1,6 @@
 // The accepted links, and the rows that they make.
 
-import ./link_set { LinkSet, keeps_order }
+import ./link_set { LinkSet, are_renamed, keeps_ages, keeps_order }
 import ./links { Chain, Identifier, Link }
 import ./partition { Partition, is_joined }
 import ./routes { Routes }
@@ -108,10 +108,53 @@ pub fn Assembly.remove_spare(edit self, link: Link) {
 // Puts `to` in place of `from` in every link, and rebuilds the row of `from` from its renamed
 // links. That joins it to any row that `to` has already.
 pub fn Assembly.rename(edit self, from: Identifier, to: Identifier) {
+  spec before = old self
+
+  proved require @partition.is_only_clash(from, to)
+  claim are_renamed(before.links, @links, from, to) and keeps_ages(before.links, @links, from, to)
+  claim every one: Identifier, other: Identifier {
+    @partition.is_together(one, other)
+      == before.partition.is_together_after_rename(one, other, from, to)
+  }
+
   moved = @links.leaders_touching(@partition.members(from)).map(link => link.renamed(from, to))
   @partition.dissolve(from)
   @links.rename(from, to)
-  for link in moved { @partition.join(link.first, link.second) }
+  prove every link in moved {
+    @links.has(link)
+      and before.partition.is_together_after_rename(link.first, link.second, from, to)
+  }
+
+  for at, link in moved {
+    invariant every one: Identifier, other: Identifier {
+      if @partition.is_together(one, other) {
+        before.partition.is_together_after_rename(one, other, from, to)
+      } else {
+        before.partition.is_together(from, one) or not before.partition.is_together(one, other)
+      }
+    }
+
+    invariant is_held_together(@partition, @links) and @partition.stores_only_joined()
+    invariant every done in moved[..at] { @partition.is_together(done.first, done.second) }
+
+    spec so_far = @partition
+    @partition.join(link.first, link.second)
+    proof join_holds_together(so_far, @links, @partition, @links, link)
+  }
+
+  prove every link: Link {
+    if before.links.has(link) {
+      @partition.is_together(link.first.renamed(from, to), link.second.renamed(from, to))
+    }
+  }
+
+  prove every member: Identifier {
+    if before.partition.is_together(from, member) {
+      @partition.is_together(to, member.renamed(from, to))
+    }
+  } by {
+    follows_the_rename(before, @partition, from, to, member)
+  }
 }
 
 // Returns the routes to an identifier from the rest of its row.
@@ -153,6 +196,34 @@ proof fn stays_in_row(fewer: Assembly, more: Assembly, one: Identifier, other: I
 
   spec side = more.partition.row_set(one)
   prove not is_crossed(fewer.partition, fewer.links, one, side)
+}
+
+pub proof fn only_links_give_company(assembly: Assembly, identifier: Identifier) {
+  require every link: Link { not (assembly.links.has(link) and link.touches(identifier)) }
+  claim not assembly.partition.has_company(identifier)
+
+  spec side = SpecSet<Identifier>().with_key(identifier)
+  prove not is_crossed(assembly.partition, assembly.links, identifier, side)
+}
+
+proof fn follows_the_rename(
+  before: Assembly,
+  after: Partition,
+  from: Identifier,
+  to: Identifier,
+  member: Identifier,
+) {
+  require every link: Link {
+    if before.links.has(link) {
+      after.is_together(link.first.renamed(from, to), link.second.renamed(from, to))
+    }
+  }
+
+  require before.partition.is_together(from, member)
+  claim after.is_together(to, member.renamed(from, to))
+
+  spec side = after.row_set(to).with_key(from)
+  prove not is_crossed(before.partition, before.links, from, side)
 }
 
 // Whether `after` is `before`, except that the rows that `members` make up may have come apart.

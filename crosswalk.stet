@@ -9,13 +9,16 @@ pub module
 must only panic explicitly
 must terminate
 
-part ranks, renames, revisions
+part ranks, rename_rules, renames, revisions
 
-import ./assembly { Assembly, fewer_links_join_less, only_splits }
+import ./assembly { Assembly, fewer_links_join_less, only_links_give_company, only_splits }
 import ./counters { next_number }
-import ./link_set { LinkSet, adding_extends_the_end, keeps_order, missing_links_keep_their_order }
+import ./link_set {
+  LinkSet, adding_extends_the_end, are_renamed, keeps_ages, keeps_order,
+  missing_links_keep_their_order,
+}
 import ./links
-import ./partition { is_joined }
+import ./partition { Partition, is_joined }
 import ./refusals
 import ./reports { RowCopies, are_only_in }
 import ./routes { no_chain_is_shorter }
@@ -402,6 +405,15 @@ internal proof fn rows_follow_links(fewer: Crosswalk, more: Crosswalk) {
   }
 
   fewer_links_join_less(fewer.accepted, more.accepted)
+}
+
+internal proof fn an_unnamed_identifier_is_alone(table: Crosswalk, identifier: Identifier) {
+  require every link: Link { not (table.is_accepted(link) and link.touches(identifier)) }
+  claim every other: Identifier {
+    table.share_a_row(identifier, other) == (other == identifier)
+  }
+
+  only_links_give_company(table.accepted, identifier)
 }
 
 // Says what `rows` lists in the words that a report's claims use.

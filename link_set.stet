@@ -5,7 +5,7 @@
 
 import ./counters { next_number }
 import ./links { Identifier, Link }
-import ./serials { Serial, Serials }
+import ./serials { Serial, Serials, an_empty_queue_has_no_slots }
 
 pub type LinkSet {
   serials: Map<Link, Serial>,
@@ -50,6 +50,16 @@ pub fn LinkSet.has(self, link: Link) -> Bool { @serials.has(link) }
 
 // Whether some link has this identifier at an end.
 pub fn LinkSet.names(self, identifier: Identifier) -> Bool {
+  claim result == any link: Link { @has(link) and link.touches(identifier) }
+
+  prove every link: Link {
+    if @has(link) and link.touches(identifier) {
+      any serial: Serial { is_listed(@by_end, identifier, serial) }
+    }
+  } by {
+    pair_has_a_leader(self, link)
+  }
+
   @by_end.get(identifier) is some(serials) and not serials.is_empty()
 }
 
@@ -80,6 +90,17 @@ pub fn LinkSet.add(edit self, link: Link) {
 
 // Adds a link at a given age. It has to be the newest of its pair.
 fn LinkSet.insert(edit self, link: Link, serial: Serial) {
+  proved require not @has(link) and not @by_serial.has(serial) and serial < @next_serial
+  proved require @is_pair_below(link.pair(), serial)
+  claim every other: Link {
+    @serials.get(other) == if other == link { serial } else { (old @serials).get(other) }
+  }
+
+  claim @next_serial == old @next_serial
+  claim every pair: (Identifier, Identifier), limit: Serial {
+    if serial < limit and (old self).is_pair_below(pair, limit) { @is_pair_below(pair, limit) }
+  }
+
   @serials[link] = serial
   @by_serial[serial] = link
   @by_source.get_or_insert(link.source, Set()).add(serial)
@@ -91,6 +112,8 @@ fn LinkSet.insert(edit self, link: Link, serial: Serial) {
 pub fn LinkSet.remove(edit self, link: Link) {
   claim every other: Link { @has(other) == (other != link and (old self).has(other)) }
   claim keeps_order(old self, self)
+  claim every other, serial in @serials { (old @serials).get(other) == serial }
+  claim @next_serial == old @next_serial
 
   serial = @serials.swap_remove(link) else return
   @by_serial.swap_remove(serial)
@@ -113,14 +136,68 @@ pub fn LinkSet.remove(edit self, link: Link) {
 // Puts `to` in place of `from` in every link, and leaves each at its age. Of links that become the
 // same, only the oldest stays.
 pub fn LinkSet.rename(edit self, from: Identifier, to: Identifier) {
+  spec before = old self
+
+  claim are_renamed(before, self, from, to) and keeps_ages(before, self, from, to)
+
   // The links of `to` come out as well, so that pairs that merge are refilled oldest first.
   moving = @touching([from, to])
+  prove every at in 0..moving.size { @has(moving[at]) }
   serials = moving.map(link => @serials[link])
-  for link in moving { @remove(link) }
+  prove every at in 0..moving.size { before.serials.get(moving[at]) == serials[at] }
+  prove every later in 0..moving.size {
+    every earlier in 0..later { serials[earlier] < serials[later] }
+  }
+
   for at, link in moving {
+    invariant @next_serial == before.next_serial
+    invariant every other: Link {
+      @has(other) == (before.has(other) and not moving[..at].has(other))
+    }
+
+    invariant every other, serial in @serials { before.serials.get(other) == serial }
+
+    @remove(link)
+  }
+
+  proof unused_pairs_are_empty(self, to)
+  for at, link in moving {
+    invariant @next_serial == before.next_serial
+    invariant every other, serial in @serials {
+      before.by_serial.get(serial) is some(origin)
+        and origin.renamed(from, to) == other
+        and (moving[..at].has(origin) or not moving.has(origin))
+    }
+
+    invariant every origin, serial in before.serials {
+      (moving.has(origin) and not moving[..at].has(origin))
+        or (@serials.get(origin.renamed(from, to)) is some(kept) and kept <= serial)
+    }
+
+    invariant every pair: (Identifier, Identifier) {
+      if at < moving.size and (pair.0 == to or pair.1 == to) { @is_pair_below(pair, serials[at]) }
+    }
+
     renamed = link.renamed(from, to)
+    prove renamed.touches(to)
+    prove before.serials.get(link) == serials[at] and not moving[..at].has(link)
+    prove if at + 1 < moving.size { serials[at] < serials[at + 1] }
+    prove every pair: (Identifier, Identifier) {
+      if at + 1 < moving.size and (pair.0 == to or pair.1 == to) {
+        @is_pair_below(pair, serials[at + 1])
+      }
+    }
+
+    prove if @serials.get(renamed) is some(kept) {
+      before.by_serial.get(kept) is some(origin)
+        and moving[..at].has(origin)
+        and kept <= serials[at]
+    }
+
     if not @has(renamed) { @insert(renamed, serials[at]) }
   }
+
+  proof oldest_serials_keep_ages(before, self, from, to)
 }
 
 fn list(edit by_end: Map<Identifier, Set<Serial>>, link: Link, serial: Serial) {
@@ -314,6 +391,58 @@ pub spec fn keeps_order(before: LinkSet, after: LinkSet) -> Bool {
     if before.is_older(one, other) and after.has(one) and after.has(other) {
       after.is_older(one, other)
     }
+  }
+}
+
+// Whether `after` has just the links of `before`, each under its new name.
+pub spec fn are_renamed(before: LinkSet, after: LinkSet, from: Identifier, to: Identifier) -> Bool {
+  every link: Link { after.has(link) == before.has_origin_of(link, from, to) }
+}
+
+// Whether one of the links here is `link` once it's renamed.
+pub spec fn LinkSet.has_origin_of(self, link: Link, from: Identifier, to: Identifier) -> Bool {
+  any origin: Link { @has(origin) and origin.renamed(from, to) == link }
+}
+
+// Whether each link of `after` is as old as the oldest one that was renamed to it.
+pub spec fn keeps_ages(before: LinkSet, after: LinkSet, from: Identifier, to: Identifier) -> Bool {
+  every one: Link, link: Link {
+    if before.has(one) and after.has(link) and after.has(one.renamed(from, to)) {
+      after.is_older(one.renamed(from, to), link) or any origin: Link {
+        before.has(origin) and origin.renamed(from, to) == link and not before.is_older(one, origin)
+      }
+    }
+  }
+}
+
+spec fn LinkSet.is_pair_below(self, pair: (Identifier, Identifier), limit: Serial) -> Bool {
+  if @by_pair.get(pair) is some(sources) { sources.is_below(limit) } else { true }
+}
+
+proof fn oldest_serials_keep_ages(
+  before: LinkSet,
+  after: LinkSet,
+  from: Identifier,
+  to: Identifier,
+) {
+  require every link, serial in after.serials {
+    before.by_serial.get(serial) is some(origin) and origin.renamed(from, to) == link
+  }
+
+  require every origin, serial in before.serials {
+    after.serials.get(origin.renamed(from, to)) is some(kept) and kept <= serial
+  }
+
+  claim are_renamed(before, after, from, to)
+  claim keeps_ages(before, after, from, to)
+}
+
+proof fn unused_pairs_are_empty(set: LinkSet, end: Identifier) {
+  require every link: Link { not (set.has(link) and link.touches(end)) }
+  claim every pair: (Identifier, Identifier), limit: Serial {
+    if pair.0 == end or pair.1 == end { set.is_pair_below(pair, limit) }
+  } by {
+    if set.by_pair.get(pair) is some(sources) { an_empty_queue_has_no_slots(sources) }
   }
 }
 

@@ -113,6 +113,10 @@ internal fn Link.other_end(self, end: Identifier) -> read Identifier {
 
 // Returns the same source's link, with `to` at each end that was `from`.
 internal fn Link.renamed(self, from: Identifier, to: Identifier) -> Link {
+  claim result.connects(@first.renamed(from, to), @second.renamed(from, to))
+  claim result.source == @source
+  claim if not @touches(from) { result == self }
+
   Link(@first.renamed(from, to), @second.renamed(from, to), @source)
 }
 

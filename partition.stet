@@ -309,6 +309,27 @@ pub spec fn is_joined(
   }
 }
 
+// Whether two identifiers share a row once `to` has taken the place of `from`.
+pub spec fn Partition.is_together_after_rename(
+  self,
+  one: Identifier,
+  other: Identifier,
+  from: Identifier,
+  to: Identifier,
+) -> Bool {
+  if one == from or other == from { return one == other }
+  @is_together(one, other)
+    or (@is_together(from, one) and @is_together(to, other))
+    or (@is_together(to, one) and @is_together(from, other))
+}
+
+// Whether two identifiers of one system are all that keeps their rows from being joined.
+pub spec fn Partition.is_only_clash(self, one: Identifier, other: Identifier) -> Bool {
+  one != other and one.system == other.system and every left: Identifier, right: Identifier {
+    if @is_clash(one, other, left, right) { left == one }
+  }
+}
+
 // Whether `left` and `right` are two identifiers of one system, in the rows of `one` and `other`.
 pub spec fn Partition.is_clash(
   self,

@@ -3,8 +3,8 @@
 import bytes
 import json
 import ./crosswalk {
-  Crosswalk, Identifier, Link, Report, Row, is_report_of, rows_are_the_whole_rows,
-  rows_follow_links,
+  Crosswalk, Identifier, Link, Report, Row, an_unnamed_identifier_is_alone, is_report_of,
+  rows_are_the_whole_rows, rows_follow_links,
 }
 
 pub proof fn a_row_has_one_identifier_per_system(
@@ -95,6 +95,67 @@ pub fn repeating_a_reload_changes_nothing(
   spec once = table
   _ = table.reload(source, feed, limit: 0) catch _ { return proof_only(false) }
   proof_only(table.is_part_of(once) and once.is_part_of(table))
+}
+
+// A rename to another value leaves no link or row with the old identifier, and keeps each of its
+// links, from the same source. It pushes out no accepted link, and touches no other.
+pub fn a_rename_loses_no_link(
+  take table: Crosswalk,
+  identifier: Identifier,
+  value: Text,
+) -> ProofOnly<Bool> {
+  claim result
+
+  spec before = table
+  _ = table.rename(identifier, value) catch _ { return proof_only(true) }
+  target = Identifier(identifier.system, value)
+  proof_only(
+    target == identifier
+      or ((every link: Link { not (table.has(link) and link.touches(identifier)) })
+        and (every other: Identifier {
+          other == identifier or not table.share_a_row(identifier, other)
+        })
+        and (every link: Link {
+          link.touches(identifier) or is_kept_as(link, before, link, table)
+        })
+        and every other: Identifier, source: Text {
+          is_kept_as(
+            Link(identifier, other, source),
+            before,
+            Link(target, if other == identifier { target } else { other }, source),
+            table,
+          )
+        })
+  )
+}
+
+spec fn is_kept_as(link: Link, before: Crosswalk, renamed: Link, after: Crosswalk) -> Bool {
+  (after.has(renamed) or not before.has(link))
+    and (after.is_accepted(renamed) or not before.is_accepted(link))
+}
+
+// A rename to an unused value succeeds, and no waiting link slips in.
+pub fn an_unused_value_lets_no_link_in(
+  take table: Crosswalk,
+  identifier: Identifier,
+  value: Text,
+) -> ProofOnly<Bool> {
+  proved require any link: Link { table.has(link) and link.touches(identifier) }
+  proved require every link: Link {
+    not (table.has(link) and link.touches(Identifier(identifier.system, value)))
+  }
+
+  claim result
+
+  spec before = table
+  target = Identifier(identifier.system, value)
+  proof an_unnamed_identifier_is_alone(before, target)
+  _ = table.rename(identifier, value) catch _ { return proof_only(false) }
+  proof_only(
+    every link: Link {
+      if before.is_held(link) { table.is_held(link.renamed(identifier, target)) }
+    }
+  )
 }
 
 // A format writes a value's stand-in, and makes the value from that again when it's read.

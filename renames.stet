@@ -32,6 +32,25 @@ pub RenameClash is Shown {
 // that would put two identifiers of one system in a row.
 pub fn Crosswalk.rename(edit self, identifier: Identifier, value: Str) -> Report
     fails UnknownIdentifier | RenameClash {
+  spec before = old self
+  spec rows = before.accepted.partition
+  spec to = Identifier { system: identifier.system, value }
+  spec is_named = any link: Link { before.has(link) and link.touches(identifier) }
+
+  claim never panics except [next_number]
+  claim fails == (not is_named or (to != identifier and not rows.is_only_clash(identifier, to)))
+  claim if fails UnknownIdentifier(unknown) { not is_named and unknown.identifier == identifier }
+  claim if fails RenameClash(clash) {
+    clash.identifier == identifier
+      and clash.value == value
+      and clash.first != identifier
+      and rows.is_clash(identifier, to, clash.first, clash.second)
+  }
+
+  claim if fails or to == identifier { identical(self, before) }
+  claim if succeeds and to != identifier { @is_rename_of(before, identifier, to) }
+  claim if succeeds { is_report_of(result, before, self) }
+
   if not (@accepted.links.names(identifier) or @held.names(identifier)) {
     fail UnknownIdentifier { identifier }
   }
@@ -51,6 +70,13 @@ pub fn Crosswalk.rename(edit self, identifier: Identifier, value: Str) -> Report
 
 // Makes a rename that its caller has checked.
 fn Crosswalk.apply_rename(edit self, from: Identifier, to: Identifier) -> Report {
+  spec before = old self
+
+  proved require @accepted.partition.is_only_clash(from, to)
+  claim never panics except [next_number]
+  claim @is_rename_of(before, from, to)
+  claim is_report_of(result, before, self)
+
   lost = @accepted.links.touching([from])
   were_not_accepted = @accepted.links.missing(lost.map(link => link.renamed(from, to)))
   were_not_held = @held.missing(@held.touching([from]).map(link => link.renamed(from, to)))
@@ -59,13 +85,44 @@ fn Crosswalk.apply_rename(edit self, from: Identifier, to: Identifier) -> Report
   copies.add(from, @accepted.partition)
   copies.add(to, @accepted.partition)
 
-  @accepted.rename(from, to)
-  @held.rename(from, to)
-  released = release_within_row(edit @accepted, edit @held, to)
+  released = @rename_links(from, to)
+  proof only_its_links_change(before, self, from, to)
 
   gained = @accepted.links.among(were_not_accepted + released)
+  prove @alone_accepts(gained, before)
+  prove before.alone_accepts(lost, self)
+  prove every link: Link {
+    if @is_held(link) { were_not_held.has(link) == not before.is_held(link) }
+  }
+
   (old_rows, new_rows) = copies.compare(@accepted.partition)
   Report { gained, lost, newly_held: @explain_held(were_not_held), old_rows, new_rows }
+}
+
+// Returns the held links that get in as a result.
+fn Crosswalk.rename_links(edit self, from: Identifier, to: Identifier) -> List<Link> {
+  spec before = old self
+
+  proved require @accepted.partition.is_only_clash(from, to)
+  claim @is_rename_of(before, from, to)
+  claim every link: Link {
+    result.has(link)
+      == (@is_accepted(link) and not before.accepted.links.has_origin_of(link, from, to))
+  }
+
+  @accepted.rename(from, to)
+  @held.rename(from, to)
+  spec renamed = @accepted
+  spec waiting = @held
+  proof held_links_stay_blocked(before, renamed.partition, from, to)
+  released = release_within_row(edit @accepted, edit @held, to)
+  prove every one: Identifier, other: Identifier {
+    @accepted.partition.is_together(one, other)
+      == before.accepted.partition.is_together_after_rename(one, other, from, to)
+  }
+
+  proof steps_make_a_rename(before, renamed.links, waiting, self, released, from, to)
+  released
 }
 
 // Lets in the held links that have both ends in one row, oldest first, which changes no row. A
@@ -75,13 +132,48 @@ fn release_within_row(
   edit held: LinkSet,
   member: Identifier,
 ) -> List<Link> {
+  spec rows = (old accepted).partition
+
+  claim every one: Identifier, other: Identifier {
+    accepted.partition.is_together(one, other) == rows.is_together(one, other)
+  }
+
+  claim every link: Link {
+    held.has(link)
+      == ((old held).has(link)
+        and not (rows.is_together(member, link.first) and rows.is_together(member, link.second)))
+  }
+
+  claim are_released(result, (old accepted).links, old held, accepted.links, held)
+
   unblocked = held.touching(accepted.partition.members(member))
     .filter(link => accepted.partition.is_together(link.first, link.second))
 
-  released = accepted.links.missing(unblocked)
-  for link in unblocked {
+  prove held.is_oldest_first(unblocked)
+  var released = List<Link>()
+  for at, link in unblocked {
+    invariant every one: Identifier, other: Identifier {
+      accepted.partition.is_together(one, other) == rows.is_together(one, other)
+    }
+
+    invariant every other: Link {
+      held.has(other) == ((old held).has(other) and not unblocked[..at].has(other))
+        and accepted.links.has(other)
+          == ((old accepted).links.has(other) or unblocked[..at].has(other))
+        and released.has(other)
+          == (unblocked[..at].has(other) and not (old accepted).links.has(other))
+    }
+
+    invariant keeps_order(old held, held) and keeps_order((old accepted).links, accepted.links)
+    invariant accepted.links.ends_with(released) and (old held).is_oldest_first(released)
+
     held.remove(link)
+    if accepted.links.has(link) { continue }
+    prove rows.is_together(link.first, link.second)
+    spec so_far = accepted.links
     accepted.add(link)
+    proof adding_extends_the_end(so_far, accepted.links, released, link)
+    released.push(link)
   }
 
   released

@@ -25,6 +25,9 @@ pub fn Serials.new() -> Serials {
 pub fn Serials.push(edit self, newest: Serial) {
   proved require @is_below(newest)
   claim every other: Serial { @has(other) == (other == newest or (old self).has(other)) }
+  claim every limit: Serial {
+    if newest < limit { @is_below(limit) }
+  }
 
   @slots.push(Slot { serial: newest, is_live: true })
   @size += 1
@@ -84,4 +87,11 @@ pub spec fn Serials.has(self, serial: Serial) -> Bool {
 // Whether every serial with a slot here, even a removed one, is less than `limit`.
 pub spec fn Serials.is_below(self, limit: Serial) -> Bool {
   every slot in @slots { slot.serial < limit }
+}
+
+pub proof fn an_empty_queue_has_no_slots(serials: Serials) {
+  require every serial: Serial { not serials.has(serial) }
+  claim every limit: Serial { serials.is_below(limit) }
+
+  prove serials.oldest() is none
 }
