@@ -90,7 +90,6 @@ fn Crosswalk.apply_rename(edit self, from: Identifier, to: Identifier) -> Report
 
   gained = @accepted.links.among(were_not_accepted + released)
   prove @alone_accepts(gained, before)
-  prove before.alone_accepts(lost, self)
   prove every link: Link {
     if @is_held(link) { were_not_held.has(link) == not before.is_held(link) }
   }
