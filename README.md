@@ -72,8 +72,8 @@ new row shop:A, wh:3
 The audit's link was already waiting, so it got in ahead of the feed's new one. B's link was in both
 feeds, so it keeps its age and isn't reported.
 
-`revise`, `reload` and `give_way` each return a `Report`, which compares only the table before the
-call with the table after it.
+`revise`, `reload`, `give_way` and `rename` each return a `Report`, which compares only the table before
+the call with the table after it.
 
 | Field | What it lists |
 |-|-|
@@ -84,6 +84,41 @@ call with the table after it.
 
 To keep a copy of the rows up to date, take the old rows out of it and put the new rows in.
 
+## Renaming an identifier
+When a system renumbers a thing, `rename` changes every link that names it, accepted or held. Each
+keeps its source and its age, so a link that was waiting can't take the row.
+
+```stet
+import local/crosswalk { Crosswalk, Identifier, Link }
+
+fn main() {
+  product = Identifier("shop", "A")
+  var table = Crosswalk.new()
+  _ = table.assert_link(Link(product, Identifier("wh", "1"), "audit"))
+  _ = table.assert_link(Link(product, Identifier("wh", "2"), "scrape"))
+
+  report = table.rename(Identifier("wh", "1"), "9")
+  for link in report.lost { Console.print("lost {link}") }
+  for link in report.gained { Console.print("gained {link}") }
+  for link in table.held_links() { Console.print("still held {link}") }
+}
+```
+```text
+lost shop:A = wh:1 (audit)
+gained shop:A = wh:9 (audit)
+still held shop:A = wh:2 (scrape)
+```
+A renamed held link is reported as newly held. Nothing is remembered, so the old value is free for
+something else, and a feed that still uses it is taken at its word.
+
+**If the new value is already in use, the two identifiers become one,** and renaming back doesn't part
+them. So to swap or shift numbers, go by way of values that aren't in use.
+- If their rows have another system in common, the call fails with `RenameClash`. Its `first` and
+  `second` are what the two rows hold for the first such system.
+- Otherwise the rows are joined. The held links between them get in, oldest first, as the newest
+  accepted links.
+- Links that become the same link count once, in the place of the accepted one, or else the older.
+
 ## Calls
 | Call | What it does |
 |-|-|
@@ -92,6 +127,7 @@ To keep a copy of the rows up to date, take the old rows out of it and put the n
 | `revise(withdrawals, assertions)` | Removes all the withdrawals, then retries the held links, oldest first, and then makes the assertions in order. A repeat in a list counts once, where it first appears, and a link in both lists is asserted anew. It fails with `UnknownLink` for the first withdrawal that the table doesn't have. |
 | `reload(source, feed, limit)` | Revises the table by withdrawing the source's links that the feed lacks, and asserting the feed. An empty feed drops the source. It fails with `WrongSource` for the first link from another source, or else with `TooManyWithdrawals` if it would withdraw more links, accepted or held, than the optional `limit`. |
 | `give_way(source)` | Lets others' held links in ahead of a source, by a revision with its links as both lists. Nothing is remembered for later calls. |
+| `rename(identifier, value)` | Gives an identifier a new value in its own system. It fails with `UnknownIdentifier` if no link names it, or with `RenameClash` as described above. Renaming it to its own value changes nothing. |
 | `translate(identifier, system)` | Returns that system's identifier for the same thing, or none. |
 | `explain_translation(identifier, system)` | Returns a shortest `Chain` of links to it, or none. |
 | `refusal(link)` | Says what blocks a link now, or returns none. It needn't have been asserted. |
@@ -134,6 +170,10 @@ source, their rows, and the held links that touch those rows, and not for the re
 newly held link in a report costs one refusal. Dropping 100,000 links that compete for one identifier
 takes about 0.2 s, which is less than asserting them did.
 
+`rename` takes time for the links that name the old or the new identifier, their rows, and the held
+links that touch those rows. Each renamed held link costs one refusal. Renaming 100,000 bins one at a
+time, each with an accepted and a held link, takes under 2 s.
+
 A table of 300,000 links between short identifiers takes about 430 MB.
 
 ## What's proved
@@ -144,8 +184,8 @@ A table of 300,000 links between short identifiers takes about 430 MB.
 - A link is refused exactly when it would cause a clash. The refusal names every clashing pair once
   and no other, sorted by system, each with an unbroken chain of accepted links and the refused one,
   which is as short as any such chain.
-- An asserted link is either accepted or held until it's withdrawn, and an accepted one is never
-  pushed out. Asserting a link again changes nothing, and nor does a withdrawal that fails.
+- An asserted link is either accepted or held until it's withdrawn or renamed, and an accepted one is
+  never pushed out. Asserting a link again changes nothing, and nor does a withdrawal that fails.
 - Every held link is blocked right now. Held links get in oldest first, and none stays held because
   a younger one was let in ahead of it.
 - The lists of rows, columns, accepted links, held links and a source's links have just what they
@@ -158,6 +198,13 @@ A table of 300,000 links between short identifiers takes about 430 MB.
   change nothing.
 - After a reload, the source's links are exactly the feed, and no other source's link has been
   dropped or pushed out. Repeating it succeeds, and leaves the same links in the same order.
+- After a rename to another value, no link or row has the old identifier. The table has just the links
+  that it had, from the same sources, under their new names. The accepted ones stay accepted, and the
+  only held ones that get in are those between the old identifier's row and the new one's. Both lists
+  of links are in the order given above, and no other row changes.
+- A rename fails just when the table of calls says, naming the identifier and any real clash, and
+  then changes nothing. Nor does a rename to the identifier's own value. If a link names the
+  identifier, a rename to an unused value succeeds, and lets no held link in.
 - A report has just the links and rows that differ, in the orders given above, and its refusals are
   right for the table after the call. Taking its old rows out of the earlier `rows()` and putting its
   new rows in gives the later `rows()`, and no row is in both lists.
@@ -171,15 +218,16 @@ The proofs assume that Stet's standard library is right, and that memory doesn't
 
 ## What's only tested
 - Which of two equally short chains is shown.
+- That a `RenameClash` names the first clash by system, when there are several.
 - The printed forms, including the text of each failure.
 - That files saved by an earlier version are still read. No format but JSON and bytes is tested.
 - That a withdrawal spends no time on held links that don't touch its row. Its retry loop is proved
   to leave them alone, but no claim stops other code from reading them.
 - How long calls take. test/costs.stet times translating, joining, explaining, refusing, withdrawing,
-  listing a source, revising, reloading and giving way in a small table and in one 200 times its
-  size. It fails if a call is ten times slower than the costs above allow, so it won't notice a small
-  slowdown, or one that's the same at each size. test/large_tables.stet fails if dropping those
-  100,000 links takes five times as long as asserting them.
+  listing a source, revising, reloading, giving way and renaming in a small table and in one 200 times
+  its size. It fails if a call is ten times slower than the costs above allow, so it won't notice a
+  small slowdown, or one that's the same at each size. test/large_tables.stet fails if dropping the
+  100,000 competing links takes five times as long as asserting them.
 
 The tests also compare the package with a slow model of the spec, over random steps. Memory was
 measured by hand, and nothing checks it.

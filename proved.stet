@@ -63,8 +63,9 @@ pub proof fn each_source_has_its_own_link(
   claim (Link(one, other, source) == Link(one, other, other_source)) == (source == other_source)
 }
 
-// `revise`, `reload` and `give_way` each claim `is_report_of`. So taking the old rows out of a copy
-// of the rows and putting the new rows in gives the table's rows, and no row is in both lists.
+// `revise`, `reload`, `give_way` and `rename` each claim `is_report_of`. So taking the old rows out
+// of a copy of the rows and putting the new rows in gives the table's rows, and no row is in both
+// lists.
 pub proof fn a_report_updates_a_copy_of_the_rows(
   report: Report,
   before: Crosswalk,
@@ -98,7 +99,7 @@ pub fn repeating_a_reload_changes_nothing(
 }
 
 // A rename to another value leaves no link or row with the old identifier, and keeps each of its
-// links, from the same source. It pushes out no accepted link, and touches no other.
+// links, from the same source. It pushes out no accepted link, and drops no other.
 pub fn a_rename_loses_no_link(
   take table: Crosswalk,
   identifier: Identifier,

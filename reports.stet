@@ -1,4 +1,4 @@
-// What a revision changed.
+// What a revision or a rename changed.
 
 import ./links { Identifier, Link }
 import ./partition { Partition }
