@@ -177,42 +177,57 @@ time, each with an accepted and a held link, takes under 2 s.
 A table of 300,000 links between short identifiers takes about 430 MB.
 
 ## What's proved
+Rows and translations:
 - No row holds two identifiers from one system, and no identifier is in two rows.
 - Translating there and back returns the starting identifier.
 - Two identifiers share a row exactly when accepted links connect them. A translation's chain runs
   from the identifier to its translation, has only accepted links, and is as short as any that does.
+- When a link joins two rows, only the shorter row's identifiers are moved.
+
+Asserting and withdrawing:
 - A link is refused exactly when it would cause a clash. The refusal names every clashing pair once
-  and no other, sorted by system, each with an unbroken chain of accepted links and the refused one,
-  which is as short as any such chain.
-- An asserted link is either accepted or held until it's withdrawn or renamed, and an accepted one is
-  never pushed out. Asserting a link again changes nothing, and nor does a withdrawal that fails.
-- Every held link is blocked right now. Held links get in oldest first, and none stays held because
-  a younger one was let in ahead of it.
-- The lists of rows, columns, accepted links, held links and a source's links have just what they
-  should, in the orders given above.
-- A revision, a reload or giving way leaves just the links that weren't withdrawn and those that
-  were asserted, and pushes out no accepted link that wasn't withdrawn. A link ends up held only if
-  links that go before it block it: those that stayed accepted, then the waiting ones, oldest first,
-  and then the assertions in order. The accepted and the held links are each listed in that order.
-- Those calls fail just when the table of calls says, with the right link or numbers, and then
-  change nothing.
-- After a reload, the source's links are exactly the feed, and no other source's link has been
-  dropped or pushed out. Repeating it succeeds, and leaves the same links in the same order.
-- After a rename to another value, no link or row has the old identifier. The table has just the links
-  that it had, from the same sources, under their new names. The accepted ones stay accepted, and the
-  only held ones that get in are those between the old identifier's row and the new one's. Both lists
-  of links are in the order given above, and no other row changes.
-- A rename fails just when the table of calls says, naming the identifier and any real clash, and
-  then changes nothing. Nor does a rename to the identifier's own value. If a link names the
-  identifier, a rename to an unused value succeeds, and lets no held link in.
+  and no other, sorted by system. Each pair has a shortest unbroken chain, made of accepted links and
+  the refused one.
+- An asserted link is either accepted or held until it's withdrawn or renamed. Asserting it again
+  changes nothing.
+- An accepted link stays accepted until it's withdrawn. `give_way` withdraws its source's links before
+  it asserts them again, so they can end up held.
+- Every held link is blocked right now.
+- Within one call, held links get in oldest first, and none stays held because that call let a
+  younger one in. A younger link that got in during an earlier call can still block an older one.
+
+Revising, reloading and giving way:
+- The table is left with just the links that weren't withdrawn and those that were asserted.
+- Links take their turns in this order: those that stayed accepted, then the waiting ones, oldest
+  first, and then the assertions. A link ends up held only if links with earlier turns block it. The
+  accepted and the held links are each listed in that order.
+- After a reload, the source's links are exactly the feed. Other sources keep all their links, and
+  their accepted ones stay accepted. Repeating it succeeds, and leaves the same links in the same order.
+
+Renaming to another value:
+- No link or row has the old identifier afterward. The table has just the links that it had, from the
+  same sources, under their new names. Links that become the same count once.
+- Accepted links stay accepted, and links are listed as "Renaming an identifier" says.
+- Only the rows of the old and the new identifier change, and only the held links between those two
+  rows get in.
+- If a link names the old identifier and none names the new one, the rename succeeds, and lets no held
+  link in.
+
+Lists, reports and failures:
+- The lists of rows, columns, accepted links, held links and a source's links have just what the
+  table of calls says, in the order that it gives.
 - A report has just the links and rows that differ, in the orders given above, and its refusals are
   right for the table after the call. Taking its old rows out of the earlier `rows()` and putting its
   new rows in gives the later `rows()`, and no row is in both lists.
+- A call fails just when the table of calls says, and names the right link, identifier or numbers. A
+  `RenameClash` names one pair that really clashes, though there may be more.
+- A call that fails changes nothing, and nor does renaming an identifier to its own value.
+- Every call ends, and none panics until a table runs out of numbers, as described below.
+
+Text and saving:
 - Systems, values and sources are kept and compared exactly, and a link has no direction.
 - A list of links that's written as JSON or as bytes reads back unchanged. Asserting a table's
   accepted and then its held links in a new table gives the same links, order and rows.
-- A join moves the identifiers of the shorter row, and no others.
-- Every call ends, and none panics until a table runs out of numbers, as described below.
 
 The proofs assume that Stet's standard library is right, and that memory doesn't run out.
 
