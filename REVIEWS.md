@@ -43,3 +43,53 @@ README.md or NOTES.md names each of these, so none counts as a bug, but each cou
 4. **Should an empty value be refused?** shop:KETTLE and supplier:TOASTER, each linked to a blank
    gtin, make one row with no refusal. Any placeholder does the same, but blank cells are common in
    feeds, and only NOTES.md says that an empty value counts as an identifier.
+
+## 2027-01-08, a second review, at dbc1633
+**No bug found.** The code is the same as above, so I looked where that review didn't.
+
+### What I tried
+All of it ran from separate projects that import the package.
+- A known answer: 100,000 things in 6 systems, behind 100,000 random links from a bad source. Giving
+  way and withdrawing those one at a time each gave the true rows. A table restored from JSON gave
+  the same report as the original.
+- Long use: 800 nights of reloading, renaming, withdrawing and giving way, with new names each night.
+  Time per night stayed level, and memory stayed at 26 MB. Listing and giving way are still quick
+  after a table shrinks from 1,000,000 links to 2.
+- Ten patterns of links that could upset a hash or a queue, such as self-links, mirrored parts and
+  zigzags. Each took 8 to 11 times as long for 200,000 links as for 25,000.
+- Saves that the package didn't write: JSON with swapped ends, numbers, nulls and repeated fields, and
+  every one-byte change to a small binary save. None panicked. A JSON save of over 1 GiB read back,
+  as did a Set of links and a Map with identifiers as keys.
+- The package inside a program: a copy kept as a snapshot, eight tasks reloading one shared table,
+  and a release under `must only panic explicitly`. Forging or editing a link, a row or a chain
+  doesn't compile.
+- README.md's figures for memory. The 430 MB is right for 100,000 rows of four identifiers. The same
+  300,000 links in rows of two peak at 540 MB.
+
+I tried only native builds, and no format but JSON and bytes.
+
+### For the owner to decide
+Each follows from the tickets or README.md, so none counts as a bug. The four above are still open.
+
+5. **Should a reload have to give a limit?** Without one, a cut-off feed does harm that the next
+   whole feed doesn't undo. Given shop:A = wh:1 (feed), shop:B = wh:2 (feed) and the held
+   shop:B = wh:7 (scrape), reload feed with only A's link, and then with both. B stays in wh:7, and
+   the feed's link is held until the scrape gives way. A cut within the limit would do the same.
+6. **Should several sources be able to give way together?** Given shop:A = wh:1 (scrape),
+   shop:A = wh:1 (mirror) and the held shop:A = wh:2 (audit), having scrape and mirror give way in
+   turn never lets the audit in. Each holds the row for the other, and each report is empty. One
+   `revise` with both sources' links as both lists works, but README.md doesn't suggest it.
+7. **Should a source that gave way get the row back when the better one makes a correction?** Given
+   shop:A = wh:1 (scrape) and shop:A = wh:2 (audit), the scrape gives way. Reloading audit with
+   shop:A = wh:3 then puts A back in wh:1, and holds the audit's link. The report shows it, but the
+   scrape has to give way again after every such reload.
+8. **Are rows of a thousand systems expected?** "Speed" allows both of these, but they take long.
+   - With 1,000 sellers, each a system and a source for the same 100 products, loading them by one
+     `reload` each took 48 s, since each report copies 100 whole rows. Asserting the same links took
+     0.7 s, and reloading them unchanged 0.1 s.
+   - Restoring a table as README.md says builds a refusal for each held link. With 4,000 links held
+     against one row of 4,000 systems, that took 13 s, and four times as long for twice as many.
+9. **Should README.md name a stricter way to read a save?** `json.decode` reads half a surrogate pair
+   as U+FFFD. So in a file from another program, `"x\ud83d"` and `"x\ud83e"` become one value, which
+   joined two unrelated things. Stet's own saves never have those. Nor does a save have a checksum:
+   4,699 of the 26,520 one-byte changes above were read as different links, with no warning.
