@@ -83,6 +83,14 @@ test "with nothing to rename, the table stays as it was" {
   expect table.rows().map(row => "{row}") == ["shop:A, wh:1"]
 }
 
+test "a mistyped rename doesn't join two things" {
+  given = [link("shop:KETTLE", "wh:1"), link("supplier:TOASTER", "wh:2", "audit")]
+  var table = table_of(given)
+  _ = table.rename(id("wh:1"), "2") catch _ {}
+  expect table.translate(id("shop:KETTLE"), "supplier") is none
+  expect table.accepted_links() == given
+}
+
 test "a rename to a value in use fails if the two rows would clash" {
   given = [
     link("shop:A", "wh:1"),
