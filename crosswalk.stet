@@ -378,6 +378,13 @@ pub fn Crosswalk.links_from(self, source: Str) -> List<Link> {
 
 internal fn Crosswalk.has(self, link: Link) -> Bool { @is_accepted(link) or @is_held(link) }
 
+// Whether an identifier is in use: some link, accepted or held, has it at an end.
+internal fn Crosswalk.names(self, identifier: Identifier) -> Bool {
+  claim result == any link: Link { @has(link) and link.touches(identifier) }
+
+  @accepted.links.names(identifier) or @held.names(identifier)
+}
+
 // Whether `one` comes before `other` in the accepted links followed by the held ones.
 spec fn Crosswalk.is_ahead(self, one: Link, other: Link) -> Bool {
   @accepted.links.is_older(one, other)

@@ -135,6 +135,58 @@ spec fn is_kept_as(link: Link, before: Crosswalk, renamed: Link, after: Crosswal
     and (after.is_accepted(renamed) or not before.is_accepted(link))
 }
 
+// Whatever value is given, a rename joins no rows, makes no two links one, and lets no link in.
+pub fn a_rename_only_changes_a_name(
+  take table: Crosswalk,
+  identifier: Identifier,
+  value: Text,
+) -> ProofOnly<Bool> {
+  claim result
+
+  spec before = table
+  _ = table.rename(identifier, value) catch _ { return proof_only(true) }
+  target = Identifier(identifier.system, value)
+  proof if not before.names(target) { an_unnamed_identifier_is_alone(before, target) }
+  proof_only(
+    (every one: Identifier, other: Identifier {
+      if before.names(one) and before.names(other) {
+        table.share_a_row(one.renamed(identifier, target), other.renamed(identifier, target))
+          == before.share_a_row(one, other)
+      }
+    })
+      and (every one: Link, other: Link {
+        if before.has(one) and before.has(other) and one != other {
+          one.renamed(identifier, target) != other.renamed(identifier, target)
+        }
+      })
+      and every link: Link {
+        if before.is_held(link) { table.is_held(link.renamed(identifier, target)) }
+      }
+  )
+}
+
+// Any rename can be undone, which leaves the same links in the same order, and the same rows.
+pub fn renaming_back_restores_the_table(
+  take table: Crosswalk,
+  identifier: Identifier,
+  value: Text,
+) -> ProofOnly<Bool> {
+  claim result
+
+  spec before = table
+  _ = table.rename(identifier, value) catch _ { return proof_only(true) }
+  target = Identifier(identifier.system, value)
+  _ = table.rename(target, identifier.value) catch _ { return proof_only(false) }
+  proof_only(
+    table.is_part_of(before)
+      and before.is_part_of(table)
+      and every one: Identifier,
+    other: Identifier {
+      table.share_a_row(one, other) == before.share_a_row(one, other)
+    },
+  )
+}
+
 // A rename to an unused value succeeds, and no waiting link slips in.
 pub fn an_unused_value_lets_no_link_in(
   take table: Crosswalk,

@@ -51,9 +51,7 @@ pub fn Crosswalk.rename(edit self, identifier: Identifier, value: Str) -> Report
   claim if succeeds and to != identifier { @is_rename_of(before, identifier, to) }
   claim if succeeds { is_report_of(result, before, self) }
 
-  if not (@accepted.links.names(identifier) or @held.names(identifier)) {
-    fail UnknownIdentifier { identifier }
-  }
+  if not @names(identifier) { fail UnknownIdentifier { identifier } }
 
   if value == identifier.value {
     return Report { gained: [], lost: [], newly_held: [], old_rows: [], new_rows: [] }
