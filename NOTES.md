@@ -1,10 +1,7 @@
 # Notes
 
 ## Open questions about the spec
-- **Should a rename to a value that's already in use always fail?** The ticket doesn't mention one.
-  For now it goes ahead, as the ticket's words say, so the two identifiers become one and their rows
-  are joined. It fails only where that would break rule 1. The risk is that a wrong number joins two
-  different things whose rows share no other system, and renaming back doesn't part them.
+None.
 
 ## Rules that must always hold
 1. No row holds two identifiers from one system, and no identifier is in two rows.
@@ -24,6 +21,8 @@
     none, and repeating it changes nothing.
 11. After a rename to another value succeeds, no link names the old identifier, and every link that
     did is in the table under the new one, from the same source.
+12. Unless I ask for a merge, a rename never joins two rows, drops a link or lets a held link in, and
+    renaming back restores the table.
 
 ## Other rules
 - A link between two identifiers of one system is held until it's withdrawn, though it can never be
@@ -51,11 +50,12 @@
   keeps its age, and nothing is remembered. It returns a revision's report, and takes time for the
   identifier's links, their rows and the held links that touch those rows.
 - A rename fails if no link names the identifier. Otherwise, renaming it to its own value changes
-  nothing.
-- A rename to a value that's in use fails if the two rows share another system (rule 1), and names
-  the first such pair by system. Otherwise it joins them, and the held links between them get in,
-  oldest first, as the newest accepted links (rule 6). Links that become the same link count once,
-  in the place of whichever was ahead: the accepted one, or else the older.
+  nothing, and renaming it to one that's in use fails unless the caller asks for a merge. An
+  identifier is in use if any link names it, accepted or held.
+- A merge fails if the two rows share another system (rule 1), and names the first such pair by
+  system. Otherwise it joins them, and the held links between them get in, oldest first, as the
+  newest accepted links (rule 6). Links that become the same link count once, in the place of
+  whichever was ahead: the accepted one, or else the older.
 - An identifier that no accepted link joins to another is in a row by itself, which `rows()` leaves
   out. In its own system any identifier translates to itself, by a chain with no links.
 - A link from an identifier to itself is accepted, and changes no row.

@@ -111,8 +111,12 @@ still held shop:A = wh:2 (scrape)
 A renamed held link is reported as newly held. Nothing is remembered, so the old value is free for
 something else, and a feed that still uses it is taken at its word.
 
-**If the new value is already in use, the two identifiers become one,** and renaming back doesn't part
-them. So to swap or shift numbers, go by way of values that aren't in use.
+If any link, accepted or held, already names the new value in that system, the call fails with
+`IdentifierInUse`. So a slip can't join two things, and renaming back restores the table. To swap or
+shift numbers, go by way of values that aren't in use.
+
+To merge duplicates, ask for it, as in `table.rename(duplicate, "9", merge: true)`. **The two
+identifiers then become one, and renaming back doesn't part them.**
 - If their rows have another system in common, the call fails with `RenameClash`. Its `first` and
   `second` are what the two rows hold for the first such system.
 - Otherwise the rows are joined. The held links between them get in, oldest first, as the newest
@@ -127,7 +131,7 @@ them. So to swap or shift numbers, go by way of values that aren't in use.
 | `revise(withdrawals, assertions)` | Removes all the withdrawals, then retries the held links, oldest first, and then makes the assertions in order. A repeat in a list counts once, where it first appears, and a link in both lists is asserted anew. It fails with `UnknownLink` for the first withdrawal that the table doesn't have. |
 | `reload(source, feed, limit)` | Revises the table by withdrawing the source's links that the feed lacks, and asserting the feed. An empty feed drops the source. It fails with `WrongSource` for the first link from another source, or else with `TooManyWithdrawals` if it would withdraw more links, accepted or held, than the optional `limit`. |
 | `give_way(source)` | Lets others' held links in ahead of a source, by a revision with its links as both lists. Nothing is remembered for later calls. |
-| `rename(identifier, value)` | Gives an identifier a new value in its own system. It fails with `UnknownIdentifier` if no link names it, or with `RenameClash` as described above. Renaming it to its own value changes nothing. |
+| `rename(identifier, value, merge)` | Gives an identifier a new value in its own system. It fails with `UnknownIdentifier` if no link names it. Otherwise, renaming it to its own value changes nothing. It fails with `IdentifierInUse` if a link names the new value, unless the optional `merge` is true. A merge can fail with `RenameClash`, as described above. |
 | `translate(identifier, system)` | Returns that system's identifier for the same thing, or none. |
 | `explain_translation(identifier, system)` | Returns a shortest `Chain` of links to it, or none. |
 | `refusal(link)` | Says what blocks a link now, or returns none. It needn't have been asserted. |
@@ -212,6 +216,8 @@ Renaming to another value:
   rows get in.
 - If a link names the old identifier and none names the new one, the rename succeeds, and lets no held
   link in.
+- Unless it's a merge, a rename joins no rows, drops no link and lets no held link in. Renaming back
+  succeeds, and gives the same links, order and rows as before.
 
 Lists, reports and failures:
 - The lists of rows, columns, accepted links, held links and a source's links have just what the

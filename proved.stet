@@ -4,7 +4,7 @@ import bytes
 import json
 import ./crosswalk {
   Crosswalk, Identifier, Link, Report, Row, an_unnamed_identifier_is_alone, is_report_of,
-  rows_are_the_whole_rows, rows_follow_links,
+  links_correspond, rows_are_the_whole_rows, rows_follow_links, two_renames_cancel,
 }
 
 pub proof fn a_row_has_one_identifier_per_system(
@@ -104,11 +104,12 @@ pub fn a_rename_loses_no_link(
   take table: Crosswalk,
   identifier: Identifier,
   value: Text,
+  merge: Bool,
 ) -> ProofOnly<Bool> {
   claim result
 
   spec before = table
-  _ = table.rename(identifier, value) catch _ { return proof_only(true) }
+  _ = table.rename(identifier, value, merge) catch _ { return proof_only(true) }
   target = Identifier(identifier.system, value)
   proof_only(
     target == identifier
@@ -135,7 +136,7 @@ spec fn is_kept_as(link: Link, before: Crosswalk, renamed: Link, after: Crosswal
     and (after.is_accepted(renamed) or not before.is_accepted(link))
 }
 
-// Whatever value is given, a rename joins no rows, makes no two links one, and lets no link in.
+// Unless it's a merge, a rename joins no rows, makes no two links one, and lets no held link in.
 pub fn a_rename_only_changes_a_name(
   take table: Crosswalk,
   identifier: Identifier,
@@ -146,7 +147,9 @@ pub fn a_rename_only_changes_a_name(
   spec before = table
   _ = table.rename(identifier, value) catch _ { return proof_only(true) }
   target = Identifier(identifier.system, value)
-  proof if not before.names(target) { an_unnamed_identifier_is_alone(before, target) }
+  if target == identifier { return proof_only(identical(table, before)) }
+  proof an_unnamed_identifier_is_alone(before, target)
+  proof links_correspond(before, table, identifier, target)
   proof_only(
     (every one: Identifier, other: Identifier {
       if before.names(one) and before.names(other) {
@@ -165,7 +168,8 @@ pub fn a_rename_only_changes_a_name(
   )
 }
 
-// Any rename can be undone, which leaves the same links in the same order, and the same rows.
+// A rename that isn't a merge can be undone, which leaves the same links in the same order, and the
+// same rows.
 pub fn renaming_back_restores_the_table(
   take table: Crosswalk,
   identifier: Identifier,
@@ -176,7 +180,17 @@ pub fn renaming_back_restores_the_table(
   spec before = table
   _ = table.rename(identifier, value) catch _ { return proof_only(true) }
   target = Identifier(identifier.system, value)
+  spec midway = table
+  proof if target != identifier {
+    links_correspond(before, midway, identifier, target)
+    an_unnamed_identifier_is_alone(midway, identifier)
+  }
+
   _ = table.rename(target, identifier.value) catch _ { return proof_only(false) }
+  proof if target != identifier {
+    two_renames_cancel(before, midway, table, identifier, target)
+  }
+
   proof_only(
     table.is_part_of(before)
       and before.is_part_of(table)
@@ -187,11 +201,12 @@ pub fn renaming_back_restores_the_table(
   )
 }
 
-// A rename to an unused value succeeds, and no waiting link slips in.
+// A rename to an unused value succeeds, even as a merge, and no waiting link slips in.
 pub fn an_unused_value_lets_no_link_in(
   take table: Crosswalk,
   identifier: Identifier,
   value: Text,
+  merge: Bool,
 ) -> ProofOnly<Bool> {
   proved require any link: Link { table.has(link) and link.touches(identifier) }
   proved require every link: Link {
@@ -203,7 +218,7 @@ pub fn an_unused_value_lets_no_link_in(
   spec before = table
   target = Identifier(identifier.system, value)
   proof an_unnamed_identifier_is_alone(before, target)
-  _ = table.rename(identifier, value) catch _ { return proof_only(false) }
+  _ = table.rename(identifier, value, merge) catch _ { return proof_only(false) }
   proof_only(
     every link: Link {
       if before.is_held(link) { table.is_held(link.renamed(identifier, target)) }

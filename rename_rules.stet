@@ -169,3 +169,82 @@ proof fn only_its_links_change(
 
   no_link_is_in_both_lists(after)
 }
+
+// With an unused value, renaming pairs each link with one that stands the same way, in its place.
+internal proof fn links_correspond(
+  before: Crosswalk,
+  after: Crosswalk,
+  from: Identifier,
+  to: Identifier,
+) {
+  require from != to, not before.names(to), after.is_rename_of(before, from, to)
+  claim every link: Link {
+    if before.has(link) {
+      link.renamed(from, to).renamed(to, from) == link
+        and after.is_accepted(link.renamed(from, to)) == before.is_accepted(link)
+        and after.is_held(link.renamed(from, to)) == before.is_held(link)
+    }
+  }
+
+  claim every link: Link {
+    if after.has(link) {
+      before.has(link.renamed(to, from)) and link.renamed(to, from).renamed(from, to) == link
+    }
+  }
+
+  claim every one: Link, other: Link {
+    if before.is_ahead(one, other) {
+      after.is_ahead(one.renamed(from, to), other.renamed(from, to))
+    }
+  }
+
+  claim not after.names(from) and after.names(to) == before.names(from)
+
+  an_unnamed_identifier_is_alone(before, to)
+  no_link_is_in_both_lists(before)
+  no_link_is_in_both_lists(after)
+  prove every link: Link {
+    if before.has(link) {
+      not link.touches(to) and link.renamed(from, to).renamed(to, from) == link
+    }
+  }
+
+  prove every link: Link {
+    if before.has(link) {
+      after.has(link.renamed(from, to))
+        and after.is_accepted(link.renamed(from, to)) == before.is_accepted(link)
+    }
+  }
+
+  prove after.keeps_places(before, from, to)
+}
+
+internal proof fn two_renames_cancel(
+  before: Crosswalk,
+  midway: Crosswalk,
+  after: Crosswalk,
+  from: Identifier,
+  to: Identifier,
+) {
+  require from != to, not before.names(to)
+  require midway.is_rename_of(before, from, to), after.is_rename_of(midway, to, from)
+  claim after.is_part_of(before) and before.is_part_of(after)
+  claim every one: Identifier, other: Identifier {
+    after.share_a_row(one, other) == before.share_a_row(one, other)
+  }
+
+  links_correspond(before, midway, from, to)
+  links_correspond(midway, after, to, from)
+  no_link_is_in_both_lists(before)
+  prove every link: Link {
+    after.is_accepted(link) == before.is_accepted(link)
+      and after.is_held(link) == before.is_held(link)
+  }
+
+  prove every one: Link, other: Link {
+    if before.is_ahead(one, other) { after.is_ahead(one, other) }
+  }
+
+  rows_follow_links(before, after)
+  rows_follow_links(after, before)
+}

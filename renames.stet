@@ -13,8 +13,20 @@ pub UnknownIdentifier is Shown {
   }
 }
 
-// The new value is in use, and its row can't be joined to the identifier's. They have another
-// system in common, where the identifier's row has `first` and the new value's has `second`.
+// A rename that isn't a merge would give an identifier this one's value, which a link names
+// already.
+pub data IdentifierInUse { identifier: Identifier }
+
+pub IdentifierInUse is Shown {
+  fn text(self) -> Text {
+    claim never panics
+
+    "can't rename to {@identifier}, which is in use"
+  }
+}
+
+// A merge can't join the new value's row to the identifier's. They have another system in common,
+// where the identifier's row has `first` and the new value's has `second`.
 pub data RenameClash { identifier: Identifier, value: Text, first: Identifier, second: Identifier }
 
 pub RenameClash is Shown {
@@ -26,22 +38,31 @@ pub RenameClash is Shown {
 }
 
 // Gives an identifier a new value in its system, in every link that names it. Each link keeps its
-// source and its age. It fails if no link names the identifier.
+// source and its age. It fails if no link names the identifier, or else if one names the new value.
 //
-// If the new value is in use, the two identifiers become one and their rows are joined. It fails if
-// that would put two identifiers of one system in a row.
-pub fn Crosswalk.rename(edit self, identifier: Identifier, value: Str) -> Report
-    fails UnknownIdentifier | RenameClash {
+// With `merge`, the new value may be in use. The two identifiers then become one for good, and
+// their rows are joined. It fails if that would put two identifiers of one system in a row.
+pub fn Crosswalk.rename(
+  edit self,
+  identifier: Identifier,
+  value: Str,
+  merge: Bool = false,
+) -> Report fails UnknownIdentifier | IdentifierInUse | RenameClash {
   spec before = old self
   spec rows = before.accepted.partition
   spec to = Identifier { system: identifier.system, value }
-  spec is_named = any link: Link { before.has(link) and link.touches(identifier) }
+  spec is_named = before.names(identifier)
+  spec is_taken = before.names(to) and not merge
 
   claim never panics except [next_number]
-  claim fails == (not is_named or (to != identifier and not rows.is_only_clash(identifier, to)))
+  claim fails
+    == (not is_named or (to != identifier and (is_taken or not rows.is_only_clash(identifier, to))))
   claim if fails UnknownIdentifier(unknown) { not is_named and unknown.identifier == identifier }
+  claim if fails IdentifierInUse(taken) { is_named and is_taken and taken.identifier == to }
   claim if fails RenameClash(clash) {
-    clash.identifier == identifier
+    is_named
+      and not is_taken
+      and clash.identifier == identifier
       and clash.value == value
       and clash.first != identifier
       and rows.is_clash(identifier, to, clash.first, clash.second)
@@ -58,6 +79,7 @@ pub fn Crosswalk.rename(edit self, identifier: Identifier, value: Str) -> Report
   }
 
   target = Identifier(identifier.system, value)
+  if not merge and @names(target) { fail IdentifierInUse { identifier: target } }
   clashes = @accepted.partition.clashes(identifier, target)
   if clashes.first_where(pair => pair.0 != identifier) is some((first, second)) {
     fail RenameClash { identifier, value, first, second }

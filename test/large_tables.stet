@@ -112,10 +112,13 @@ fn merged_queues() {
     _ = table.assert_link(Link(id(0, 0), id(1, 1 + n % 2), "invoice {n}"))
   }
 
-  check(table.rename(id(1, 1), "2").newly_held.size == products / 2, "half are renamed")
+  check(
+    table.rename(id(1, 1), "2", merge: true).newly_held.size == products / 2,
+    "half are renamed",
+  )
 
   vouched = List.filled_by(products, n => Link(id(0, 0), id(1, 0), "invoice {n}"))
-  check(table.rename(id(1, 2), "0").gained == vouched, "they all get in, oldest first")
+  check(table.rename(id(1, 2), "0", merge: true).gained == vouched, "they all get in, oldest first")
 }
 
 // Many sources vouch for one pair, and then take it back.

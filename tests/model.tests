@@ -2,8 +2,8 @@
 // but two lists of links, and retries every held link after every withdrawal.
 
 import crosswalk {
-  Chain, Crosswalk, Identifier, Link, Refusal, RenameClash, Report, TooManyWithdrawals,
-  UnknownIdentifier, UnknownLink, WrongSource,
+  Chain, Crosswalk, Identifier, IdentifierInUse, Link, Refusal, RenameClash, Report,
+  TooManyWithdrawals, UnknownIdentifier, UnknownLink, WrongSource,
 }
 import random
 import ./helpers { Summary, summary, table_of }
@@ -64,6 +64,10 @@ fn Model.rename(edit self, from: Identifier, to: Identifier) {
     ends = [link.first, link.second].map(end => if end == from { to } else { end })
     @assert_link(Link(ends[0], ends[1], link.source))
   }
+}
+
+fn Model.is_in_use(self, identifier: Identifier) -> Bool {
+  (@accepted + @held).any(link => link.first == identifier or link.second == identifier)
 }
 
 fn Model.links_from(self, source: Str) -> List<Link> {
@@ -169,14 +173,14 @@ fn chosen(choices: [Choice], known: [Link]) -> List<Link> {
   })
 }
 
-// A withdrawal's number picks one of the links in the table.
+// A withdrawal's number picks one of the links in the table. A rename's Bool asks for a merge.
 type Step =
   | assert_link(u8, u8, Source)
   | withdraw(u8)
   | revise(List<Choice>, List<Choice>)
   | reload(Source, List<Choice>, u8?)
   | give_way(Source)
-  | rename(u8, u8)
+  | rename(u8, u8, Bool)
 
 fn run_revision(edit table: Crosswalk, edit model: Model, withdrawals: [Link], assertions: [Link]) {
   before = copy model
@@ -213,17 +217,28 @@ fn run_reload(edit table: Crosswalk, edit model: Model, source: Text, feed: [Lin
   expect summary(table.reload(source, feed, limit: 0)) == Summary {}
 }
 
-fn run_rename(edit table: Crosswalk, edit model: Model, from: Identifier, to: Identifier) {
+fn run_rename(
+  edit table: Crosswalk,
+  edit model: Model,
+  from: Identifier,
+  to: Identifier,
+  merge: Bool,
+) {
   value = to.value
-  if not (model.accepted + model.held).any(link => link.first == from or link.second == from) {
-    expect table.rename(from, value) fails UnknownIdentifier { identifier: from }
+  if not model.is_in_use(from) {
+    expect table.rename(from, value, merge) fails UnknownIdentifier { identifier: from }
+    return
+  }
+
+  if to != from and model.is_in_use(to) and not merge {
+    expect table.rename(from, value) fails IdentifierInUse { identifier: to }
     return
   }
 
   for first in model.row(from) {
     for second in model.row(to) {
       if first.system == second.system and first != second and first != from {
-        expect table.rename(from, value) fails RenameClash {
+        expect table.rename(from, value, merge) fails RenameClash {
           identifier: from,
           value,
           first,
@@ -237,7 +252,7 @@ fn run_rename(edit table: Crosswalk, edit model: Model, from: Identifier, to: Id
 
   before = copy model
   model.rename(from, to)
-  report = table.rename(from, value)
+  report = table.rename(from, value, merge)
   expect_report(report, before, model)
   expect report.lost.all(link => link.first == from or link.second == from)
 }
@@ -274,10 +289,10 @@ fn run(steps: [Step]) {
         model.revise(links, links)
         expect_report(table.give_way(source.name), before, model)
       }
-      :rename(number, value) => {
+      :rename(number, value, merge) => {
         from = numbered(number)
         to = Identifier(from.system, "{Int(value) % value_count}")
-        run_rename(edit table, edit model, from, to)
+        run_rename(edit table, edit model, from, to, merge)
       }
     }
 
@@ -340,15 +355,16 @@ fn random_end(edit rng: random.Rng, systems: Int) -> u8 {
   u8(rng.below(systems) + system_count * rng.below(value_count))
 }
 
-// With two systems a rename often makes two links the same, and with five it often joins two rows.
+// With two systems a merge often makes two links the same, and with five it often joins two rows.
 test "the table agrees with the model over long runs of renames" {
   var rng = random.new(each(0..6))
   systems = each(2, 3, 5)
-  run(List.filled_by(80, _ => {
+  run(List.filled_by(95, _ => {
     one = random_end(edit rng, systems)
-    match rng.below(6) {
+    match rng.below(7) {
       0 => Step.withdraw(u8(rng.below(256)))
-      1 | 2 => Step.rename(one, u8(rng.below(value_count)))
+      1 | 2 => Step.rename(one, u8(rng.below(value_count)), true)
+      3 => Step.rename(one, u8(rng.below(value_count)), false)
       else => Step.assert_link(one, random_end(edit rng, systems), Source.all[rng.below(2)])
     }
   }))

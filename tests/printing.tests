@@ -2,7 +2,8 @@
 // printed as they are.
 
 import crosswalk {
-  Crosswalk, RenameClash, TooManyWithdrawals, UnknownIdentifier, UnknownLink, WrongSource,
+  Crosswalk, IdentifierInUse, RenameClash, TooManyWithdrawals, UnknownIdentifier, UnknownLink,
+  WrongSource,
 }
 import ./helpers { id, link, table_of }
 
@@ -31,6 +32,7 @@ test "a reload's failures say what was wrong" {
 test "a rename's failures say what was wrong" {
   identifier = id("Warehouse:W 1")
   expect "{UnknownIdentifier { identifier }}" == "can't rename Warehouse:W 1, which no link names"
+  expect "{IdentifierInUse { identifier }}" == "can't rename to Warehouse:W 1, which is in use"
 
   clash = RenameClash { identifier, value: "W 2", first: id("Shop:Pot"), second: id("Shop:Kettle") }
   expect "{clash}"

@@ -1,4 +1,4 @@
-import crosswalk { RenameClash, UnknownIdentifier }
+import crosswalk { IdentifierInUse, RenameClash, UnknownIdentifier }
 import ./helpers { Summary, id, link, summary, table_of }
 
 test "a bin is renumbered" {
@@ -86,12 +86,59 @@ test "with nothing to rename, the table stays as it was" {
 test "a mistyped rename doesn't join two things" {
   given = [link("shop:KETTLE", "wh:1"), link("supplier:TOASTER", "wh:2", "audit")]
   var table = table_of(given)
-  _ = table.rename(id("wh:1"), "2") catch _ {}
+  expect table.rename(id("wh:1"), "2") fails IdentifierInUse { identifier: id("wh:2") }
   expect table.translate(id("shop:KETTLE"), "supplier") is none
   expect table.accepted_links() == given
+
+  expect summary(table.rename(id("wh:1"), "2", merge: true)) == Summary {
+    gained: [link("shop:KETTLE", "wh:2")],
+    lost: [given[0]],
+    old_rows: ["shop:KETTLE, wh:1", "supplier:TOASTER, wh:2"],
+    new_rows: ["shop:KETTLE, supplier:TOASTER, wh:2"],
+  }
 }
 
-test "a rename to a value in use fails if the two rows would clash" {
+test "a held link puts a value in use, in its own system, until it's withdrawn" {
+  accepted = link("shop:A", "wh:1")
+  held = link("shop:A", "wh:2")
+  var table = table_of([accepted, held])
+  expect table.rename(id("wh:1"), "2") fails IdentifierInUse { identifier: id("wh:2") }
+  expect table.rename(id("wh:2"), "1") fails IdentifierInUse { identifier: id("wh:1") }
+  expect table.accepted_links() == [accepted] and table.held_links() == [held]
+
+  _ = table.rename(id("wh:1"), "A")
+  _ = table.withdraw(held)
+  _ = table.rename(id("wh:A"), "2")
+  expect table.rows().map(row => "{row}") == ["shop:A, wh:2"]
+}
+
+test "a rename gives the first failure that applies" {
+  given = [link("shop:A", "wh:1"), link("shop:B", "wh:2")]
+  var table = table_of(given)
+  expect table.rename(id("wh:1"), "2") fails IdentifierInUse { identifier: id("wh:2") }
+  expect table.rename(id("wh:1"), "2", merge: true) fails RenameClash {
+    identifier: id("wh:1"),
+    value: "2",
+    first: id("shop:A"),
+    second: id("shop:B"),
+  }
+
+  merge = each(false, true)
+  expect table.rename(id("wh:7"), each("2", ""), merge) fails UnknownIdentifier {
+    identifier: id("wh:7"),
+  }
+
+  expect summary(table.rename(id("wh:1"), "1", merge)) == Summary {}
+  expect table.accepted_links() == given and table.held_links().is_empty()
+  expect summary(table.rename(id("wh:1"), "9", merge)) == Summary {
+    gained: [link("shop:A", "wh:9")],
+    lost: [given[0]],
+    old_rows: ["shop:A, wh:1"],
+    new_rows: ["shop:A, wh:9"],
+  }
+}
+
+test "a merge fails if the two rows would clash" {
   given = [
     link("shop:A", "wh:1"),
     link("maker:N", "shop:A"),
@@ -100,7 +147,7 @@ test "a rename to a value in use fails if the two rows would clash" {
   ]
 
   var table = table_of(given)
-  expect table.rename(id("wh:1"), "2") fails RenameClash {
+  expect table.rename(id("wh:1"), "2", merge: true) fails RenameClash {
     identifier: id("wh:1"),
     value: "2",
     first: id("maker:N"),
@@ -111,13 +158,13 @@ test "a rename to a value in use fails if the two rows would clash" {
   expect table.rows().map(row => "{row}") == ["maker:M, shop:B, wh:2", "maker:N, shop:A, wh:1"]
 }
 
-test "a rename to a value in use joins two rows, and lets in the links between them" {
+test "a merge joins two rows, and lets in the links between them" {
   between = link("gtin:G", "shop:A", "till")
   alias = link("wh:1", "wh:2", "till")
   barcode = link("gtin:G", "wh:2")
   blocked = link("shop:B", "wh:2")
   var table = table_of([link("shop:A", "wh:1"), barcode, between, alias])
-  expect summary(table.rename(id("wh:1"), "2")) == Summary {
+  expect summary(table.rename(id("wh:1"), "2", merge: true)) == Summary {
     gained: [link("shop:A", "wh:2"), between, link("wh:2", "wh:2", "till")],
     lost: [link("shop:A", "wh:1")],
     old_rows: ["gtin:G, wh:2", "shop:A, wh:1"],
@@ -129,7 +176,7 @@ test "a rename to a value in use joins two rows, and lets in the links between t
   expect table.held_links().is_empty() and table.assert_link(blocked) is :held(_)
 }
 
-test "links that a rename makes the same count once, where the one ahead was" {
+test "links that a merge makes the same count once, where the one ahead was" {
   (from, to) = each(("1", "2"), ("2", "1"))
   unrelated = link("shop:C", "wh:3")
   waiting = link("shop:C", "wh:4")
@@ -142,7 +189,7 @@ test "links that a rename makes the same count once, where the one ahead was" {
     link("shop:C", "wh:2"),
   ])
 
-  expect table.rename(id("wh:{from}"), to).newly_held.is_empty()
+  expect table.rename(id("wh:{from}"), to, merge: true).newly_held.is_empty()
   expect table.accepted_links() == [link("shop:A", "wh:{to}"), unrelated]
   expect table.held_links() == [link("shop:C", "wh:{to}"), waiting]
 }
