@@ -51,6 +51,13 @@ pub type Crosswalk { accepted: Assembly, held: LinkSet }
     if @held.has(link) { @accepted.partition.would_clash(link.first, link.second) }
   }
 
+  // An empty value identifies nothing, so it would only join things that are unrelated.
+  claim every link: Link {
+    if @accepted.links.has(link) or @held.has(link) {
+      link.first.value != "" and link.second.value != ""
+    }
+  }
+
 pub fn Crosswalk.new() -> Crosswalk {
   claim never panics
   claim every link: Link { not result.is_accepted(link) and not result.is_held(link) }
