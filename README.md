@@ -35,6 +35,15 @@ it's in W-17
 ```
 demo/main.stet is a longer program, which prints the table too.
 
+## Blank cells and placeholders
+An empty value identifies nothing, so a call that would assert a link with one fails with `EmptyValue`,
+which names the `link`. Such a link can still be made, saved and read. To skip it, as when you restore
+an old save, write `_ = table.assert_link(link) catch EmptyValue(_) { continue }`.
+
+**Only a value with no characters is empty. Spaces, and placeholders such as `N/A` or `0`, are ordinary
+values, which you must leave out yourself.** Otherwise they can join unrelated things that share one.
+Systems and sources may be empty.
+
 ## Reloading a feed
 When a source resends its whole feed, `reload` makes the change in one step and reports what it did.
 
@@ -126,15 +135,15 @@ identifiers then become one, and renaming back doesn't part them.**
 ## Calls
 | Call | What it does |
 |-|-|
-| `assert_link(link)` | Returns `:accepted` or `:held(refusal)`. Asserting a link again changes nothing. |
+| `assert_link(link)` | Returns `:accepted` or `:held(refusal)`. Asserting a link again changes nothing. It fails with `EmptyValue` if either end has an empty value. |
 | `withdraw(link)` | Removes an accepted or a held link, and returns the held links that get in as a result, oldest first. It fails with `UnknownLink` if the table doesn't have the link. |
-| `revise(withdrawals, assertions)` | Removes all the withdrawals, then retries the held links, oldest first, and then makes the assertions in order. A repeat in a list counts once, where it first appears, and a link in both lists is asserted anew. It fails with `UnknownLink` for the first withdrawal that the table doesn't have. |
-| `reload(source, feed, limit)` | Revises the table by withdrawing the source's links that the feed lacks, and asserting the feed. An empty feed drops the source. It fails with `WrongSource` for the first link from another source, or else with `TooManyWithdrawals` if it would withdraw more links, accepted or held, than the optional `limit`. |
+| `revise(withdrawals, assertions)` | Removes all the withdrawals, then retries the held links, oldest first, and then makes the assertions in order. A repeat in a list counts once, where it first appears, and a link in both lists is asserted anew. It fails with `UnknownLink` for the first withdrawal that the table doesn't have, or else with `EmptyValue` for the first assertion that has one. |
+| `reload(source, feed, limit)` | Revises the table by withdrawing the source's links that the feed lacks, and asserting the feed. An empty feed drops the source. It fails with `WrongSource` for the first link from another source, or else with `EmptyValue` for the first that has one, or else with `TooManyWithdrawals` if it would withdraw more links, accepted or held, than the optional `limit`. |
 | `give_way(source)` | Lets others' held links in ahead of a source, by a revision with its links as both lists. Nothing is remembered for later calls. |
-| `rename(identifier, value, merge)` | Gives an identifier a new value in its own system. It fails with `UnknownIdentifier` if no link names it. Otherwise, renaming it to its own value changes nothing. It fails with `IdentifierInUse` if a link names the new value, unless the optional `merge` is true. A merge can fail with `RenameClash`, as described above. |
+| `rename(identifier, value, merge)` | Gives an identifier a new value in its own system. It fails with `UnknownIdentifier` if no link names it. Otherwise, renaming it to its own value changes nothing. It fails with `EmptyNewValue` if the new value is empty, or with `IdentifierInUse` if a link names it, unless the optional `merge` is true. A merge can fail with `RenameClash`, as described above. |
 | `translate(identifier, system)` | Returns that system's identifier for the same thing, or none. |
 | `explain_translation(identifier, system)` | Returns a shortest `Chain` of links to it, or none. |
-| `refusal(link)` | Says what blocks a link now, or returns none. It needn't have been asserted. |
+| `refusal(link)` | Says what blocks a link now, or returns none. It needn't have been asserted. This looks only for clashes, and not for an empty value. |
 | `row(identifier)`, `share_a_row(one, other)` | Returns one `Row`, or tests a pair. `row.get(system)` reads a column. |
 | `rows()`, `systems()` | List the rows of two or more identifiers, and their columns, both sorted. |
 | `accepted_links()`, `held_links()` | List the links, in the order they were accepted or held. |
@@ -186,14 +195,15 @@ Rows and translations:
 - Translating there and back returns the starting identifier.
 - Two identifiers share a row exactly when accepted links connect them. A translation's chain runs
   from the identifier to its translation, has only accepted links, and is as short as any that does.
+- No link in a table, accepted or held, has an empty value.
 - When a link joins two rows, only the shorter row's identifiers are moved.
 
 Asserting and withdrawing:
 - A link is refused exactly when it would cause a clash. The refusal names every clashing pair once
   and no other, sorted by system. Each pair has a shortest unbroken chain, made of accepted links and
   the refused one.
-- An asserted link is either accepted or held until it's withdrawn or renamed. Asserting it again
-  changes nothing.
+- Unless the call fails, an asserted link is either accepted or held until it's withdrawn or renamed.
+  Asserting it again changes nothing.
 - An accepted link stays accepted until it's withdrawn. `give_way` withdraws its source's links before
   it asserts them again, so they can end up held.
 - Every held link is blocked right now.
@@ -214,8 +224,8 @@ Renaming to another value:
 - Accepted links stay accepted, and links are listed as "Renaming an identifier" says.
 - Only the rows of the old and the new identifier change, and only the held links between those two
   rows get in.
-- If a link names the old identifier and none names the new one, the rename succeeds, and lets no held
-  link in.
+- If a link names the old identifier, and the new value is neither empty nor in use, the rename
+  succeeds, and lets no held link in.
 - Unless it's a merge, a rename joins no rows, drops no link and lets no held link in. Renaming back
   succeeds, and gives the same links, order and rows as before.
 

@@ -45,6 +45,17 @@ pub UnknownLink is Shown {
   }
 }
 
+// One of this link's ends has a value with no characters, which identifies nothing.
+pub data EmptyValue { link: Link }
+
+pub EmptyValue is Shown {
+  fn text(self) -> Text {
+    claim never panics
+
+    "can't assert {@link}, which has an empty value"
+  }
+}
+
 pub type Crosswalk { accepted: Assembly, held: LinkSet }
   // A link is held only for as long as something blocks it.
   claim every link: Link {
@@ -66,27 +77,34 @@ pub fn Crosswalk.new() -> Crosswalk {
 }
 
 // Accepts a link, and joins the rows of its ends, or else holds it. Asserting a link that the table
-// already has changes nothing, and says how that link stands now.
-pub fn Crosswalk.assert_link(edit self, link: Link) -> Outcome {
+// already has changes nothing, and says how that link stands now. It fails if either end has an
+// empty value.
+pub fn Crosswalk.assert_link(edit self, link: Link) -> Outcome fails EmptyValue {
   spec before = old @accepted
   spec is_blocked = before.partition.would_clash(link.first, link.second)
 
   claim never panics except [next_number]
-  claim (result is :held(_)) == is_blocked
-  claim if result is :held(refusal) {
-    refusal.explains(link, @accepted) and identical(@accepted, before)
-  } else {
-    is_joined(before.partition, @accepted.partition, link.first, link.second)
+  claim fails == (link.first.value == "" or link.second.value == "")
+  claim if fails EmptyValue(empty) { empty.link == link }
+  claim if succeeds { (result is :held(_)) == is_blocked }
+  claim if succeeds {
+    if result is :held(refusal) {
+      refusal.explains(link, @accepted) and identical(@accepted, before)
+    } else {
+      is_joined(before.partition, @accepted.partition, link.first, link.second)
+    }
   }
 
-  claim every other: Link {
-    @is_accepted(other) == ((old self).is_accepted(other) or (other == link and not is_blocked))
-      and @is_held(other) == ((old self).is_held(other) or (other == link and is_blocked))
+  claim if succeeds {
+    every other: Link {
+      @is_accepted(other) == ((old self).is_accepted(other) or (other == link and not is_blocked))
+        and @is_held(other) == ((old self).is_held(other) or (other == link and is_blocked))
+    }
   }
 
   // A new link goes to the back of its list, and no other moves.
   claim keeps_order(old @held, @held) and keeps_order(before.links, @accepted.links)
-  claim if (old self).is_accepted(link) or (old self).is_held(link) {
+  claim if fails or (old self).is_accepted(link) or (old self).is_held(link) {
     identical(self, old self)
   } else if is_blocked {
     @held.is_newest(link)
@@ -94,6 +112,7 @@ pub fn Crosswalk.assert_link(edit self, link: Link) -> Outcome {
     @accepted.links.is_newest(link)
   }
 
+  if link.has_empty_value() { fail EmptyValue { link } }
   if Refusal.of(link, @accepted) is some(refusal) {
     @held.add(link)
     return :held(refusal)
@@ -269,8 +288,8 @@ pub fn Crosswalk.explain_translation(self, identifier: Identifier, system: Str) 
   routes.chain_from(identifier)
 }
 
-// Says what blocks a link now, or returns none if it would be accepted. The link needn't have been
-// asserted, so this is also a way to try one out.
+// Says what blocks a link now, or returns none if it has no clash. The link needn't have been
+// asserted, so this is also a way to try one out, though it doesn't look for an empty value.
 pub fn Crosswalk.refusal(self, link: Link) -> Refusal? {
   claim never panics
   claim if @is_held(link) { result is not none }
@@ -393,7 +412,7 @@ internal fn Crosswalk.names(self, identifier: Identifier) -> Bool {
 }
 
 // Whether `one` comes before `other` in the accepted links followed by the held ones.
-spec fn Crosswalk.is_ahead(self, one: Link, other: Link) -> Bool {
+internal spec fn Crosswalk.is_ahead(self, one: Link, other: Link) -> Bool {
   @accepted.links.is_older(one, other)
     or (@is_accepted(one) and @is_held(other))
     or @held.is_older(one, other)
@@ -407,6 +426,37 @@ internal spec fn Crosswalk.is_part_of(self, whole: Crosswalk) -> Bool {
       (whole.is_accepted(link) or not @is_accepted(link))
         and (whole.is_held(link) or not @is_held(link))
     }
+}
+
+internal proof fn the_same_links_block(table: Crosswalk, other: Crosswalk, held: Link) {
+  require table.is_held(held)
+  require every link: Link { other.is_accepted(link) == table.is_accepted(link) }
+  claim other.accepted.partition.would_clash(held.first, held.second)
+  claim not other.is_accepted(held) and not held.has_empty_value()
+
+  rows_follow_links(table, other)
+}
+
+// Part of a table is still part of it once it holds the next of that table's held links.
+internal proof fn holding_the_next_link(
+  fewer: Crosswalk,
+  grown: Crosswalk,
+  whole: Crosswalk,
+  link: Link,
+) {
+  require fewer.is_part_of(whole), whole.is_held(link), identical(grown.accepted, fewer.accepted)
+  require keeps_order(fewer.held, grown.held), grown.held.is_newest(link)
+  require every other: Link {
+    grown.is_held(other) == (other == link or fewer.is_held(other))
+  }
+
+  require every other: Link {
+    if fewer.is_held(other) { whole.is_ahead(other, link) }
+  }
+
+  claim grown.is_part_of(whole)
+
+  no_link_is_in_both_lists(whole)
 }
 
 internal proof fn rows_follow_links(fewer: Crosswalk, more: Crosswalk) {

@@ -103,6 +103,8 @@ pub spec fn Link.touches(self, identifier: Identifier) -> Bool {
   @first == identifier or @second == identifier
 }
 
+internal fn Link.has_empty_value(self) -> Bool { @first.value == "" or @second.value == "" }
+
 internal fn Link.pair(self) -> (Identifier, Identifier) { (@first, @second) }
 
 internal fn Link.other_end(self, end: Identifier) -> read Identifier {

@@ -4,7 +4,8 @@ import bytes
 import json
 import ./crosswalk {
   Crosswalk, Identifier, Link, Report, Row, an_unnamed_identifier_is_alone, is_report_of,
-  links_correspond, rows_are_the_whole_rows, rows_follow_links, two_renames_cancel,
+  holding_the_next_link, links_correspond, rows_are_the_whole_rows, rows_follow_links,
+  the_same_links_block, two_renames_cancel,
 }
 
 pub proof fn a_row_has_one_identifier_per_system(
@@ -201,7 +202,8 @@ pub fn renaming_back_restores_the_table(
   )
 }
 
-// A rename to an unused value succeeds, even as a merge, and no waiting link slips in.
+// A rename to an unused value that isn't empty succeeds, even as a merge, and no waiting link slips
+// in.
 pub fn an_unused_value_lets_no_link_in(
   take table: Crosswalk,
   identifier: Identifier,
@@ -209,6 +211,7 @@ pub fn an_unused_value_lets_no_link_in(
   merge: Bool,
 ) -> ProofOnly<Bool> {
   proved require any link: Link { table.has(link) and link.touches(identifier) }
+  proved require value != ""
   proved require every link: Link {
     not (table.has(link) and link.touches(Identifier(identifier.system, value)))
   }
@@ -259,7 +262,7 @@ pub fn restored(saved: Crosswalk) -> Crosswalk {
     }
 
     proof rows_follow_links(table, saved)
-    _ = table.assert_link(link)
+    _ = table.assert_link(link) catch _ { continue }
   }
 
   held = saved.held_links()
@@ -270,8 +273,13 @@ pub fn restored(saved: Crosswalk) -> Crosswalk {
         and table.is_held(other) == held[..at].has(other)
     }
 
-    proof rows_follow_links(saved, table)
-    _ = table.assert_link(link)
+    proof the_same_links_block(saved, table, link)
+    prove not held[..at].has(link)
+    prove every other in held[..at] { saved.is_ahead(other, link) }
+    spec so_far = table
+    _ = table.assert_link(link) catch _ { continue }
+    prove table.is_held(link)
+    proof holding_the_next_link(so_far, table, saved, link)
   }
 
   proof rows_follow_links(table, saved)

@@ -13,6 +13,17 @@ pub UnknownIdentifier is Shown {
   }
 }
 
+// A rename would leave this identifier with an empty value, which identifies nothing.
+pub data EmptyNewValue { identifier: Identifier }
+
+pub EmptyNewValue is Shown {
+  fn text(self) -> Text {
+    claim never panics
+
+    "can't rename {@identifier} to an empty value"
+  }
+}
+
 // A rename that isn't a merge would give an identifier this one's value, which a link names
 // already.
 pub data IdentifierInUse { identifier: Identifier }
@@ -38,7 +49,8 @@ pub RenameClash is Shown {
 }
 
 // Gives an identifier a new value in its system, in every link that names it. Each link keeps its
-// source and its age. It fails if no link names the identifier, or else if one names the new value.
+// source and its age. It fails if no link names the identifier, or else if the new value is empty
+// or in use.
 //
 // With `merge`, the new value may be in use. The two identifiers then become one for good, and
 // their rows are joined. It fails if that would put two identifiers of one system in a row.
@@ -47,7 +59,7 @@ pub fn Crosswalk.rename(
   identifier: Identifier,
   value: Str,
   merge: Bool = false,
-) -> Report fails UnknownIdentifier | IdentifierInUse | RenameClash {
+) -> Report fails UnknownIdentifier | EmptyNewValue | IdentifierInUse | RenameClash {
   spec before = old self
   spec rows = before.accepted.partition
   spec to = Identifier { system: identifier.system, value }
@@ -56,11 +68,18 @@ pub fn Crosswalk.rename(
 
   claim never panics except [next_number]
   claim fails
-    == (not is_named or (to != identifier and (is_taken or not rows.is_only_clash(identifier, to))))
+    == (not is_named
+      or value == ""
+      or (to != identifier and (is_taken or not rows.is_only_clash(identifier, to))))
   claim if fails UnknownIdentifier(unknown) { not is_named and unknown.identifier == identifier }
+  claim if fails EmptyNewValue(empty) {
+    is_named and value == "" and empty.identifier == identifier
+  }
+
   claim if fails IdentifierInUse(taken) { is_named and is_taken and taken.identifier == to }
   claim if fails RenameClash(clash) {
     is_named
+      and value != ""
       and not is_taken
       and clash.identifier == identifier
       and clash.value == value
@@ -74,6 +93,7 @@ pub fn Crosswalk.rename(
 
   if not @names(identifier) { fail UnknownIdentifier { identifier } }
 
+  if value == "" { fail EmptyNewValue { identifier } }
   if value == identifier.value {
     return Report { gained: [], lost: [], newly_held: [], old_rows: [], new_rows: [] }
   }
@@ -92,7 +112,7 @@ pub fn Crosswalk.rename(
 fn Crosswalk.apply_rename(edit self, from: Identifier, to: Identifier) -> Report {
   spec before = old self
 
-  proved require @accepted.partition.is_only_clash(from, to)
+  proved require @accepted.partition.is_only_clash(from, to) and to.value != ""
   claim never panics except [next_number]
   claim @is_rename_of(before, from, to)
   claim is_report_of(result, before, self)
@@ -122,7 +142,7 @@ fn Crosswalk.apply_rename(edit self, from: Identifier, to: Identifier) -> Report
 fn Crosswalk.rename_links(edit self, from: Identifier, to: Identifier) -> List<Link> {
   spec before = old self
 
-  proved require @accepted.partition.is_only_clash(from, to)
+  proved require @accepted.partition.is_only_clash(from, to) and to.value != ""
   claim @is_rename_of(before, from, to)
   claim every link: Link {
     result.has(link)

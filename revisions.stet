@@ -26,39 +26,47 @@ pub TooManyWithdrawals is Shown {
 
 // Withdraws some links, retries the held links that remain, oldest first, and then asserts others
 // in order. A link that's in both lists is asserted anew. It fails on the first link to withdraw
-// that the table doesn't have.
+// that the table doesn't have, or else on the first link to assert that has an empty value.
 pub fn Crosswalk.revise(edit self, withdrawals: [Link], assertions: [Link]) -> Report
-    fails UnknownLink {
+    fails UnknownLink | EmptyValue {
   spec before = old self
+  spec is_unknown = any link in withdrawals { not before.has(link) }
+  spec blank = assertions.first_where(link => link.has_empty_value())
 
   claim never panics except [next_number]
-  claim fails == any link in withdrawals { not before.has(link) }
+  claim fails == (is_unknown or blank is not none)
   claim if fails UnknownLink(unknown) {
     unknown.link == withdrawals.first_where(link => not before.has(link))
   }
 
+  claim if fails EmptyValue(empty) { not is_unknown and empty.link == blank }
   claim if fails { identical(self, before) }
   claim if succeeds { @is_revision_of(before, withdrawals, assertions) }
   claim if succeeds { is_report_of(result, before, self) }
 
   if withdrawals.first_where(link => not @has(link)) is some(link) { fail UnknownLink { link } }
+  refuse_empty_values(assertions)
   @apply(withdrawals, assertions)
 }
 
 // Makes a source's links those of its whole feed, by a revision that withdraws the ones that the
-// feed lacks and asserts the feed. It fails on the first link from another source, or else if it
-// would withdraw more links than `limit`, counting both accepted and held ones.
+// feed lacks and asserts the feed. It fails on the first link from another source, or else on the
+// first with an empty value, or else if it would withdraw more links than `limit`, counting both
+// accepted and held ones.
 pub fn Crosswalk.reload(edit self, source: Str, feed: [Link], limit: Size? = none) -> Report
-    fails WrongSource | TooManyWithdrawals {
+    fails WrongSource | EmptyValue | TooManyWithdrawals {
   spec before = old self
   spec foreign = feed.first_where(link => link.source != source)
+  spec blank = feed.first_where(link => link.has_empty_value())
   spec lacking = before.links_from(source).filter(link => not feed.has(link))
 
   claim never panics except [next_number]
-  claim fails == (foreign is not none or (limit is some(most) and lacking.size > most))
+  claim fails
+    == (foreign is not none or blank is not none or (limit is some(most) and lacking.size > most))
   claim if fails WrongSource(wrong) { wrong.link == foreign and wrong.source == source }
+  claim if fails EmptyValue(empty) { foreign is none and empty.link == blank }
   claim if fails TooManyWithdrawals(excess) {
-    foreign is none and excess.count == lacking.size and excess.limit == limit
+    foreign is none and blank is none and excess.count == lacking.size and excess.limit == limit
   }
 
   claim if fails { identical(self, before) }
@@ -87,6 +95,7 @@ pub fn Crosswalk.reload(edit self, source: Str, feed: [Link], limit: Size? = non
     fail WrongSource { link, source }
   }
 
+  refuse_empty_values(feed)
   staying = Set.of(feed)
   withdrawals = @links_from(source).filter(link => not staying.has(link))
   if limit is some(most) and withdrawals.size > most {
@@ -117,11 +126,18 @@ pub fn Crosswalk.give_way(edit self, source: Str) -> Report {
   @apply(given, given)
 }
 
+fn refuse_empty_values(assertions: [Link]) fails EmptyValue {
+  if assertions.first_where(link => link.has_empty_value()) is some(link) {
+    fail EmptyValue { link }
+  }
+}
+
 // Makes a revision that its caller has checked. Only the links that it names or releases can
 // change, so the report compares just those.
 fn Crosswalk.apply(edit self, withdrawals: [Link], assertions: [Link]) -> Report {
   spec before = old self
 
+  proved require every link in assertions { not link.has_empty_value() }
   claim @is_revision_of(before, withdrawals, assertions)
   claim is_report_of(result, before, self)
 
@@ -252,6 +268,7 @@ fn Crosswalk.assert_all(edit self, assertions: [Link], edit copies: RowCopies) {
   spec before = old self
 
   proved require copies.covers(@accepted.partition)
+  proved require every link in assertions { not link.has_empty_value() }
   claim copies.covers(@accepted.partition) and identical(copies.original, old copies.original)
   claim @is_revision_of(before, [], assertions)
   claim every link: Link {

@@ -49,8 +49,8 @@ test "an identifier is itself in its own system, and is never linked to another 
 }
 
 test "identifiers are compared exactly, part by part" {
-  table = table_of([Link(Identifier("a:b", "c"), Identifier("", ""), "")])
-  expect table.translate(Identifier("a:b", "c"), "") == Identifier("", "")
+  table = table_of([Link(Identifier("a:b", "c"), Identifier("", "d"), "")])
+  expect table.translate(Identifier("a:b", "c"), "") == Identifier("", "d")
   expect table.translate(each(Identifier("a", "b:c"), Identifier("a:b", "C")), "") is none
 }
 

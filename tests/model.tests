@@ -2,8 +2,8 @@
 // but two lists of links, and retries every held link after every withdrawal.
 
 import crosswalk {
-  Chain, Crosswalk, Identifier, IdentifierInUse, Link, Refusal, RenameClash, Report,
-  TooManyWithdrawals, UnknownIdentifier, UnknownLink, WrongSource,
+  Chain, Crosswalk, EmptyNewValue, EmptyValue, Identifier, IdentifierInUse, Link, Refusal,
+  RenameClash, Report, TooManyWithdrawals, UnknownIdentifier, UnknownLink, WrongSource,
 }
 import random
 import ./helpers { Summary, summary, table_of }
@@ -73,6 +73,8 @@ fn Model.is_in_use(self, identifier: Identifier) -> Bool {
 fn Model.links_from(self, source: Str) -> List<Link> {
   (@accepted + @held).filter(link => link.source == source)
 }
+
+fn is_blank(link: Link) -> Bool { [link.first, link.second].any(end => end.value.size == 0) }
 
 fn expect_chain(chain: Chain, start: Identifier, end: Identifier, links: [Link]) {
   expect chain.identifiers.first() == start and chain.identifiers.last() == end
@@ -157,7 +159,9 @@ const value_count = 3
 
 fn identifier(system: Int, value: Int) -> Identifier { Identifier("s{system}", "{value}") }
 
+// A few of the highest numbers stand for blank cells.
 fn numbered(number: u8) -> Identifier {
+  if number > 250 { return Identifier("s{Int(number) % system_count}", "") }
   identifier(Int(number) % system_count, Int(number) / system_count % value_count)
 }
 
@@ -182,10 +186,28 @@ type Step =
   | give_way(Source)
   | rename(u8, u8, Bool)
 
+fn run_assertion(edit table: Crosswalk, edit model: Model, link: Link) {
+  if is_blank(link) {
+    expect table.assert_link(link) fails EmptyValue { link }
+    return
+  }
+
+  model.assert_link(link)
+  match table.assert_link(link) {
+    :accepted => expect model.accepted.has(link)
+    :held(refusal) => expect_refusal(refusal, link, model)
+  }
+}
+
 fn run_revision(edit table: Crosswalk, edit model: Model, withdrawals: [Link], assertions: [Link]) {
   before = copy model
   if withdrawals.first_where(link => not (before.accepted + before.held).has(link)) is some(link) {
     expect table.revise(withdrawals, assertions) fails UnknownLink { link }
+    return
+  }
+
+  if assertions.first_where(is_blank) is some(link) {
+    expect table.revise(withdrawals, assertions) fails EmptyValue { link }
     return
   }
 
@@ -196,6 +218,11 @@ fn run_revision(edit table: Crosswalk, edit model: Model, withdrawals: [Link], a
 fn run_reload(edit table: Crosswalk, edit model: Model, source: Text, feed: [Link], limit: Size?) {
   if feed.first_where(link => link.source != source) is some(link) {
     expect table.reload(source, feed, limit) fails WrongSource { link, source }
+    return
+  }
+
+  if feed.first_where(is_blank) is some(link) {
+    expect table.reload(source, feed, limit) fails EmptyValue { link }
     return
   }
 
@@ -227,6 +254,11 @@ fn run_rename(
   value = to.value
   if not model.is_in_use(from) {
     expect table.rename(from, value, merge) fails UnknownIdentifier { identifier: from }
+    return
+  }
+
+  if value.size == 0 {
+    expect table.rename(from, value, merge) fails EmptyNewValue { identifier: from }
     return
   }
 
@@ -263,11 +295,7 @@ fn run(steps: [Step]) {
     match step {
       :assert_link(one, other, source) => {
         link = Link(numbered(one), numbered(other), source.name)
-        model.assert_link(link)
-        match table.assert_link(link) {
-          :accepted => expect model.accepted.has(link)
-          :held(refusal) => expect_refusal(refusal, link, model)
-        }
+        run_assertion(edit table, edit model, link)
       }
       :withdraw(pick) => {
         links = model.accepted + model.held
@@ -291,7 +319,7 @@ fn run(steps: [Step]) {
       }
       :rename(number, value, merge) => {
         from = numbered(number)
-        to = Identifier(from.system, "{Int(value) % value_count}")
+        to = Identifier(from.system, if value > 240 { "" } else { "{Int(value) % value_count}" })
         run_rename(edit table, edit model, from, to, merge)
       }
     }
@@ -364,7 +392,7 @@ test "the table agrees with the model over long runs of renames" {
     match rng.below(7) {
       0 => Step.withdraw(u8(rng.below(256)))
       1 | 2 => Step.rename(one, u8(rng.below(value_count)), true)
-      3 => Step.rename(one, u8(rng.below(value_count)), false)
+      3 => Step.rename(one, u8(rng.below(256)), false)
       else => Step.assert_link(one, random_end(edit rng, systems), Source.all[rng.below(2)])
     }
   }))

@@ -2,8 +2,8 @@
 // printed as they are.
 
 import crosswalk {
-  Crosswalk, IdentifierInUse, RenameClash, TooManyWithdrawals, UnknownIdentifier, UnknownLink,
-  WrongSource,
+  Crosswalk, EmptyNewValue, EmptyValue, IdentifierInUse, RenameClash, TooManyWithdrawals,
+  UnknownIdentifier, UnknownLink, WrongSource,
 }
 import ./helpers { id, link, table_of }
 
@@ -20,6 +20,11 @@ test "an unknown link is named in the failure, and in its text" {
   panic("the link was never asserted")
 }
 
+test "a link with an empty value is named in the failure's text" {
+  empty = EmptyValue { link: link("Shop:Kettle", "Warehouse:", "Price List") }
+  expect "{empty}" == "can't assert Shop:Kettle = Warehouse: (Price List), which has an empty value"
+}
+
 test "a reload's failures say what was wrong" {
   wrong = WrongSource { link: link("Shop:Kettle", "Warehouse:W 1", "Audit"), source: "Price List" }
   expect "{wrong}"
@@ -32,6 +37,7 @@ test "a reload's failures say what was wrong" {
 test "a rename's failures say what was wrong" {
   identifier = id("Warehouse:W 1")
   expect "{UnknownIdentifier { identifier }}" == "can't rename Warehouse:W 1, which no link names"
+  expect "{EmptyNewValue { identifier }}" == "can't rename Warehouse:W 1 to an empty value"
   expect "{IdentifierInUse { identifier }}" == "can't rename to Warehouse:W 1, which is in use"
 
   clash = RenameClash { identifier, value: "W 2", first: id("Shop:Pot"), second: id("Shop:Kettle") }

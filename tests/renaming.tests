@@ -1,4 +1,4 @@
-import crosswalk { IdentifierInUse, RenameClash, UnknownIdentifier }
+import crosswalk { EmptyNewValue, IdentifierInUse, RenameClash, UnknownIdentifier }
 import ./helpers { Summary, id, link, summary, table_of }
 
 test "a bin is renumbered" {
@@ -128,6 +128,7 @@ test "a rename gives the first failure that applies" {
     identifier: id("wh:7"),
   }
 
+  expect table.rename(id("wh:1"), "", merge) fails EmptyNewValue { identifier: id("wh:1") }
   expect summary(table.rename(id("wh:1"), "1", merge)) == Summary {}
   expect table.accepted_links() == given and table.held_links().is_empty()
   expect summary(table.rename(id("wh:1"), "9", merge)) == Summary {

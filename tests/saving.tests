@@ -1,6 +1,6 @@
 import bytes { Bytes }
 import codec
-import crosswalk { Identifier, Link }
+import crosswalk { EmptyValue, Identifier, Link }
 import json { Json }
 import ./helpers { link, table_of }
 
@@ -50,6 +50,28 @@ test "bytes that were saved earlier are still read" {
   file = codec.from_hex("81247361831732257fc0904173828243949141624132828243949141614131")
     else panic("that's hex")
   expect bytes.try_decode<Saved>(file)?.links == [link("a:1", "b:2", "s")]
+}
+
+test "an earlier save with an empty value is still read, and that link can be skipped" {
+  text = `[{"first":{"system":"shop","value":"A"},`
+    + `"second":{"system":"wh","value":"1"},"source":"feed"},`
+    + `{"first":{"system":"gtin","value":""},`
+    + `"second":{"system":"shop","value":"A"},"source":"feed"},`
+    + `{"first":{"system":"shop","value":"B"},`
+    + `"second":{"system":"wh","value":"2"},"source":"feed"}]`
+  hex = "63831732257fc09044666565648282439491427768413182824394914473686f704141"
+    + "831732257fc090446665656482824394914473686f7041418282439491446774696e40"
+    + "831732257fc09044666565648282439491427768413282824394914473686f704142"
+  file = codec.from_hex(hex) else panic("that's hex")
+  blank = link("gtin:", "shop:A")
+  links: List<Link> = [link("shop:A", "wh:1"), blank, link("shop:B", "wh:2")]
+  expect json.decode<List<Link>>(text) == links and bytes.try_decode<List<Link>>(file) == links
+  expect json.encode(links) == text and bytes.encode(links) == file
+
+  var table = table_of([])
+  expect table.assert_link(links[0]) == :accepted
+  expect table.assert_link(blank) fails EmptyValue { link: blank }
+  expect table.assert_link(links[2]) == :accepted
 }
 
 test "a link that lacks a part isn't read" {
