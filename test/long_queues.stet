@@ -1,0 +1,54 @@
+// Runs calls beside a long queue of held links that they have no need to read. If each did, they
+// would take hundreds of times as long as asserting the links, however fast the machine is.
+
+import crosswalk { Crosswalk, Identifier, Link }
+
+data WrongAnswer { expected: Text }
+
+fn check(is_right: Bool, expected: Str) {
+  if not is_right { fail WrongAnswer { expected } }
+}
+
+fn shop(value: Str) -> Identifier { Identifier("shop", value) }
+fn gtin(value: Str) -> Identifier { Identifier("gtin", value) }
+
+fn time_of<E>(run: fn() fails E) -> Duration fails E {
+  start = Clock.monotonic()
+  run()
+  Clock.monotonic() - start
+}
+
+fn check_time(name: Str, took: Duration, allowed: Duration) {
+  Console.print("{name}: {took.ms()} ms, of {allowed.ms()} ms allowed")
+  check(took < allowed, "the calls don't read the queue")
+}
+
+fn merging_into_a_placeholder() {
+  var table = Crosswalk.new()
+  asserting = time_of(() => {
+    for n in 0..=100_000 { _ = table.assert_link(Link(gtin("0"), shop("{n}"), "feed")) }
+    for k in 1..=200 {
+      _ = table.assert_link(Link(shop("x{k}"), gtin("g{k}"), "audit"))
+      _ = table.assert_link(Link(shop("x{k}"), gtin("bad{k}"), "feed"))
+    }
+  })
+
+  merging = time_of(() => {
+    for k in 1..=200 {
+      report = table.rename(gtin("bad{k}"), "0", merge: true)
+      check(report.gained.is_empty() and report.lost.is_empty(), "no accepted link changes")
+      check(report.old_rows.is_empty() and report.new_rows.is_empty(), "no row changes")
+      [refusal] = report.newly_held else fail WrongAnswer { expected: "one newly held link" }
+      check(refusal.link == Link(gtin("0"), shop("x{k}"), "feed"), "it's the renamed link")
+      check(
+        refusal.clashes.map(clash => (clash.first, clash.second))
+          == [(gtin("0"), gtin("g{k}")), (shop("0"), shop("x{k}"))],
+        "it clashes in both systems",
+      )
+    }
+  })
+
+  check_time("merging into a placeholder", merging, allowed: asserting)
+}
+
+fn main() { merging_into_a_placeholder() }
