@@ -91,6 +91,11 @@ pub fn Crosswalk.rename(
   claim if succeeds and to != identifier { @is_rename_of(before, identifier, to) }
   claim if succeeds { is_report_of(result, before, self) }
 
+  // The only links that are looked up by their ends are those that touch the old identifier's row.
+  claim before LinkSet.touching(_, ends) {
+    every end in ends { (old self).share_a_row(identifier, end) }
+  }
+
   if not @names(identifier) { fail UnknownIdentifier { identifier } }
 
   if value == "" { fail EmptyNewValue { identifier } }

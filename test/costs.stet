@@ -78,6 +78,9 @@ table Case                   | is_linear: Bool {
   give_way_as_a_small_source | false
   rename_in_a_short_row      | false
   rename_a_held_end          | false
+  merge_into_a_long_queue    | false
+  merge_into_a_crowded_pair  | false
+  merge_beside_a_long_queue  | false
   explain_in_a_wide_row      | true
   refuse_in_a_wide_row       | true
   withdraw_from_a_wide_row   | true
@@ -91,6 +94,15 @@ table Case                   | is_linear: Bool {
 fn rename_and_back(edit table: Crosswalk, identifier: Identifier) -> Report {
   _ = table.rename(identifier, "renamed")
   table.rename(Identifier(identifier.system, "renamed"), identifier.value)
+}
+
+// Links `known` to a duplicate of `original`, merges those two, and withdraws the link again.
+fn merge_duplicate(edit table: Crosswalk, original: Identifier, known: Identifier) -> Report {
+  duplicate = Identifier(original.system, "duplicate")
+  _ = table.assert_link(Link(duplicate, known, "typist"))
+  report = table.rename(duplicate, original.value, merge: true)
+  _ = table.withdraw(Link(original, known, "typist"))
+  report
 }
 
 // Returns true if the table answered as it should, so that a case can't pass by doing nothing.
@@ -137,6 +149,18 @@ fn Case.run_once(self, edit table: Crosswalk, serial: Int) -> Bool {
         and rename_and_back(edit table, listed.first).gained == [listed]
     }
     :rename_a_held_end => rename_and_back(edit table, id("supplier", 0)).newly_held.size == 1
+    :merge_into_a_long_queue => {
+      merge_duplicate(edit table, placeholder, id("shop", 0)).newly_held.size == 1
+    }
+    :merge_into_a_crowded_pair => {
+      // The first pair's many links are held, and the second's are accepted.
+      merge_duplicate(edit table, id("maker", 2), mug).newly_held.size == 1
+        and merge_duplicate(edit table, id("maker", 0), bin).gained.size == 1
+    }
+    :merge_beside_a_long_queue => {
+      // The queue is on another identifier in the new value's row.
+      merge_duplicate(edit table, id("supplier", -1), id("supplier", 0)).newly_held.size == 1
+    }
     :explain_in_a_wide_row => table.explain_translation(hub, "spoke 0") is not none
     :refuse_in_a_wide_row => table.refusal(link(hub, id("spoke 0", 1))) is not none
     :withdraw_from_a_wide_row => {
