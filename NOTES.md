@@ -49,7 +49,8 @@ None.
   links that touch those rows, and not for the rest of the table.
 - A rename gives an identifier a new value in its own system, in every link that names it. Each link
   keeps its age, and nothing is remembered. It returns a revision's report, and takes time for the
-  identifier's links, their rows and the held links that touch those rows.
+  old identifier's links and row, the held links that touch that row, and the rows that it joins or
+  explains, but not for other links held against the new value.
 - A rename fails if no link names the identifier. Otherwise, renaming it to its own value changes
   nothing, renaming it to an empty value fails, and renaming it to one that's in use fails unless
   the caller asks for a merge. An identifier is in use if any link names it, accepted or held.

@@ -183,11 +183,13 @@ source, their rows, and the held links that touch those rows, and not for the re
 newly held link in a report costs one refusal. Dropping 100,000 links that compete for one identifier
 takes about 0.2 s, which is less than asserting them did.
 
-`rename` takes time for the links that name the old or the new identifier, their rows, and the held
-links that touch those rows. Each renamed held link costs one refusal. Renaming 100,000 bins one at a
-time, each with an accepted and a held link, takes under 2 s.
+`rename` takes time for the old identifier's links and row, the held links that touch that row, and the
+rows that it joins or explains. Each renamed held link costs one refusal. Renaming 100,000 bins one at
+a time, each with an accepted and a held link, takes 2 to 3 s. A merge takes no time for other links
+held against the new value, so 200 merges into a placeholder with 100,000 held links take a few
+milliseconds.
 
-A table of 300,000 links between short identifiers takes about 430 MB.
+A table of 300,000 links between short identifiers takes about 450 MB.
 
 ## What's proved
 Rows and translations:

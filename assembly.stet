@@ -117,6 +117,10 @@ pub fn Assembly.rename(edit self, from: Identifier, to: Identifier) {
       == before.partition.is_together_after_rename(one, other, from, to)
   }
 
+  claim before LinkSet.touching(_, ends) {
+    every end in ends { end == from }
+  }
+
   moved = @links.leaders_touching(@partition.members(from)).map(link => link.renamed(from, to))
   @partition.dissolve(from)
   @links.rename(from, to)

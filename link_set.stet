@@ -5,7 +5,7 @@
 
 import ./counters { next_number }
 import ./links { Identifier, Link }
-import ./serials { Serial, Serials, an_empty_queue_has_no_slots }
+import ./serials { Serial, Serials }
 
 pub type LinkSet {
   serials: Map<Link, Serial>,
@@ -21,7 +21,6 @@ pub type LinkSet {
     (@by_pair.get(pair) is some(sources) and sources.has(serial))
       == (@by_serial.get(serial) is some(link) and link.pair() == pair)
   }
-  claim every _, sources in @by_pair { sources.is_below(@next_serial) }
   claim every source: Text, serial: Serial {
     (@by_source.get(source) is some(given) and given.has(serial))
       == (@by_serial.get(serial) is some(link) and link.source == source)
@@ -91,25 +90,28 @@ pub fn LinkSet.add(edit self, link: Link) {
   @insert(link, serial)
 }
 
-// Adds a link at a given age. It has to be the newest of its pair.
+// Adds a link at a given age.
 fn LinkSet.insert(edit self, link: Link, serial: Serial) {
   proved require not @has(link) and not @by_serial.has(serial) and serial < @next_serial
-  proved require @is_pair_below(link.pair(), serial)
   claim every other: Link {
     @serials.get(other) == if other == link { serial } else { (old @serials).get(other) }
   }
 
   claim @next_serial == old @next_serial
-  claim every pair: (Identifier, Identifier), limit: Serial {
-    if serial < limit and (old self).is_pair_below(pair, limit) { @is_pair_below(pair, limit) }
-  }
 
   @serials[link] = serial
   @by_serial[serial] = link
   @by_source.get_or_insert(link.source, Set()).add(serial)
   edit sources = @by_pair.get_or_insert(link.pair(), Serials.new())
-  if sources.oldest() is none { list(edit @by_end, link, serial) }
-  sources.push(serial)
+  leader = sources.oldest()
+  sources.add(serial)
+  if leader is some(former) {
+    if former < serial { return }
+    unlist(edit @by_end, link.first, former)
+    unlist(edit @by_end, link.second, former)
+  }
+
+  list(edit @by_end, link, serial)
 }
 
 pub fn LinkSet.remove(edit self, link: Link) {
@@ -141,66 +143,51 @@ pub fn LinkSet.remove(edit self, link: Link) {
 pub fn LinkSet.rename(edit self, from: Identifier, to: Identifier) {
   spec before = old self
 
+  proved require from != to
   claim are_renamed(before, self, from, to) and keeps_ages(before, self, from, to)
-
-  // The links of `to` come out as well, so that pairs that merge are refilled oldest first.
-  moving = @touching([from, to])
-  prove every at in 0..moving.size { @has(moving[at]) }
-  serials = moving.map(link => @serials[link])
-  prove every at in 0..moving.size { before.serials.get(moving[at]) == serials[at] }
-  prove every later in 0..moving.size {
-    every earlier in 0..later { serials[earlier] < serials[later] }
+  claim before LinkSet.touching(_, ends) {
+    every end in ends { end == from }
   }
 
+  moving = @touching([from])
   for at, link in moving {
     invariant @next_serial == before.next_serial
-    invariant every other: Link {
-      @has(other) == (before.has(other) and not moving[..at].has(other))
-    }
-
-    invariant every other, serial in @serials { before.serials.get(other) == serial }
-
-    @remove(link)
-  }
-
-  proof unused_pairs_are_empty(self, to)
-  for at, link in moving {
-    invariant @next_serial == before.next_serial
+    invariant every waiting in moving[at..] { @has(waiting) }
     invariant every other, serial in @serials {
       before.by_serial.get(serial) is some(origin)
-        and origin.renamed(from, to) == other
-        and (moving[..at].has(origin) or not moving.has(origin))
+        and if moving[at..].has(origin) {
+          origin == other
+        } else {
+          origin.renamed(from, to) == other
+        }
     }
 
     invariant every origin, serial in before.serials {
-      (moving.has(origin) and not moving[..at].has(origin))
+      moving[at..].has(origin)
         or (@serials.get(origin.renamed(from, to)) is some(kept) and kept <= serial)
     }
 
-    invariant every pair: (Identifier, Identifier) {
-      if at < moving.size and (pair.0 == to or pair.1 == to) { @is_pair_below(pair, serials[at]) }
-    }
-
-    renamed = link.renamed(from, to)
-    prove renamed.touches(to)
-    prove before.serials.get(link) == serials[at] and not moving[..at].has(link)
-    prove if at + 1 < moving.size { serials[at] < serials[at + 1] }
-    prove every pair: (Identifier, Identifier) {
-      if at + 1 < moving.size and (pair.0 == to or pair.1 == to) {
-        @is_pair_below(pair, serials[at + 1])
-      }
-    }
-
-    prove if @serials.get(renamed) is some(kept) {
-      before.by_serial.get(kept) is some(origin)
-        and moving[..at].has(origin)
-        and kept <= serials[at]
-    }
-
-    if not @has(renamed) { @insert(renamed, serials[at]) }
+    @replace(link, link.renamed(from, to))
   }
 
   proof oldest_serials_keep_ages(before, self, from, to)
+}
+
+// Puts another link in a link's place. If that one's here already, it gets the older of the two.
+fn LinkSet.replace(edit self, link: Link, successor: Link) {
+  proved require @has(link) and link != successor
+  claim @next_serial == old @next_serial and not @has(link)
+  claim @serials.get(successor)
+    == min((old @serials)[link], (old @serials).get(successor) else (old @serials)[link])
+  claim every other: Link {
+    other == link or other == successor or @serials.get(other) == (old @serials).get(other)
+  }
+
+  serial = @serials[link]
+  @remove(link)
+  if @serials.get(successor) is some(kept) and kept < serial { return }
+  @remove(successor)
+  @insert(successor, serial)
 }
 
 fn list(edit by_end: Map<Identifier, Set<Serial>>, link: Link, serial: Serial) {
@@ -418,10 +405,6 @@ pub spec fn keeps_ages(before: LinkSet, after: LinkSet, from: Identifier, to: Id
   }
 }
 
-spec fn LinkSet.is_pair_below(self, pair: (Identifier, Identifier), limit: Serial) -> Bool {
-  if @by_pair.get(pair) is some(sources) { sources.is_below(limit) } else { true }
-}
-
 proof fn oldest_serials_keep_ages(
   before: LinkSet,
   after: LinkSet,
@@ -438,15 +421,6 @@ proof fn oldest_serials_keep_ages(
 
   claim are_renamed(before, after, from, to)
   claim keeps_ages(before, after, from, to)
-}
-
-proof fn unused_pairs_are_empty(set: LinkSet, end: Identifier) {
-  require every link: Link { not (set.has(link) and link.touches(end)) }
-  claim every pair: (Identifier, Identifier), limit: Serial {
-    if pair.0 == end or pair.1 == end { set.is_pair_below(pair, limit) }
-  } by {
-    if set.by_pair.get(pair) is some(sources) { an_empty_queue_has_no_slots(sources) }
-  }
 }
 
 // Whether a link is here, and no older one links the same pair.

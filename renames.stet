@@ -154,12 +154,29 @@ fn Crosswalk.rename_links(edit self, from: Identifier, to: Identifier) -> List<L
       == (@is_accepted(link) and not before.accepted.links.has_origin_of(link, from, to))
   }
 
+  // Only a link between the two rows can get in, so there's no need to read the links of `to`.
+  between = @held.touching(@accepted.partition.members(from))
+    .filter(link => @share_a_row(to, link.first) or @share_a_row(to, link.second))
+    .map(link => link.renamed(from, to))
+
+  prove every link: Link {
+    if before.is_held(link) and before.is_between_rows(link, from, to) {
+      between.has(link.renamed(from, to))
+    }
+  }
+
   @accepted.rename(from, to)
   @held.rename(from, to)
   spec renamed = @accepted
   spec waiting = @held
   proof held_links_stay_blocked(before, renamed.partition, from, to)
-  released = release_within_row(edit @accepted, edit @held, to)
+  prove every link: Link {
+    if waiting.has(link) and not between.has(link) {
+      renamed.partition.would_clash(link.first, link.second)
+    }
+  }
+
+  released = release_within_row(edit @accepted, edit @held, between)
   prove every one: Identifier, other: Identifier {
     @accepted.partition.is_together(one, other)
       == before.accepted.partition.is_together_after_rename(one, other, from, to)
@@ -169,31 +186,23 @@ fn Crosswalk.rename_links(edit self, from: Identifier, to: Identifier) -> List<L
   released
 }
 
-// Lets in the held links that have both ends in one row, oldest first, which changes no row. A
-// rename unblocks no others. Returns those that weren't accepted already.
-fn release_within_row(
-  edit accepted: Assembly,
-  edit held: LinkSet,
-  member: Identifier,
-) -> List<Link> {
+// Lets in some held links that have both ends in one row, oldest first, which changes no row.
+// Returns those that weren't accepted already.
+fn release_within_row(edit accepted: Assembly, edit held: LinkSet, within: [Link]) -> List<Link> {
   spec rows = (old accepted).partition
 
+  proved require every link in within { accepted.partition.is_together(link.first, link.second) }
   claim every one: Identifier, other: Identifier {
     accepted.partition.is_together(one, other) == rows.is_together(one, other)
   }
 
   claim every link: Link {
-    held.has(link)
-      == ((old held).has(link)
-        and not (rows.is_together(member, link.first) and rows.is_together(member, link.second)))
+    held.has(link) == ((old held).has(link) and not within.has(link))
   }
 
   claim are_released(result, (old accepted).links, old held, accepted.links, held)
 
-  unblocked = held.touching(accepted.partition.members(member))
-    .filter(link => accepted.partition.is_together(link.first, link.second))
-
-  prove held.is_oldest_first(unblocked)
+  unblocked = held.among(within)
   var released = List<Link>()
   for at, link in unblocked {
     invariant every one: Identifier, other: Identifier {

@@ -1,54 +1,44 @@
-// The numbers that say how old links are, and a queue of them from which any can be removed.
+// The numbers that say how old links are, and a queue of them that any can join or leave.
 
 // A link gets the next number when it's added, so a smaller number means an older link.
 pub type Serial = Int
 
-// A removed serial keeps its slot for a while, so that the others needn't be moved each time.
-type Slot { serial: Serial, is_live: Bool }
-
-pub type Serials { slots: List<Slot>, first_live: Size, size: Size } where size <= slots.size
-  claim every later in 0..@slots.size {
-    every earlier in 0..later { @slots[earlier].serial < @slots[later].serial }
-  }
-  claim @first_live == (@slots.find_where(slot => slot.is_live) else @slots.size)
-  claim @size == @slots.count(slot => slot.is_live)
+// A removed serial stays in the heap for a while, so that it needn't be searched for.
+pub type Serials { live: Set<Serial>, heap: Heap<Serial> }
+  claim is_heap(@heap.items(), is_older)
+  claim every serial in @live { @heap.items().has(serial) }
+  claim @heap.items().size == 0 or @live.has(@heap.items()[0])
 
   // Removed serials never take up more room than the rest.
-  claim @slots.size <= 2 * @size
+  claim @heap.items().size <= 2 * @live.size
+
+fn is_older(one: Serial, other: Serial) -> Bool { one < other }
 
 pub fn Serials.new() -> Serials {
   claim every serial: Serial { not result.has(serial) }
 
-  Serials { slots: [], first_live: 0, size: 0 }
+  Serials { live: Set(), heap: Heap() }
 }
 
-pub fn Serials.push(edit self, newest: Serial) {
-  proved require @is_below(newest)
-  claim every other: Serial { @has(other) == (other == newest or (old self).has(other)) }
-  claim every limit: Serial {
-    if newest < limit { @is_below(limit) }
-  }
+pub fn Serials.add(edit self, serial: Serial) {
+  claim every other: Serial { @has(other) == (other == serial or (old self).has(other)) }
 
-  @slots.push(Slot { serial: newest, is_live: true })
-  @size += 1
+  if @live.add(serial) { @heap.push(serial, is_older) }
 }
 
 pub fn Serials.remove(edit self, serial: Serial) {
-  proved require @has(serial)
   claim every other: Serial { @has(other) == (other != serial and (old self).has(other)) }
-  claim every limit: Serial {
-    if (old self).is_below(limit) { @is_below(limit) }
-  }
 
-  at = @slots.partition_point(slot => slot.serial < serial)
-  @slots[at].is_live = false
-  @size -= 1
-  if @slots.size > 2 * @size {
-    @slots.retain(slot => slot.is_live)
-    @first_live = 0
-  } else {
-    @first_live += @slots[@first_live..].find_where(slot => slot.is_live)
-      else panic("half of the slots are live")
+  @live.swap_remove(serial)
+  if @heap.size > 2 * @live.size { @heap = Heap.of(@live.keys(), is_older) }
+
+  size = @heap.size
+  for popped in 0..size {
+    invariant @heap.items().size == size - popped and is_heap(@heap.items(), is_older)
+    invariant every kept in @live { @heap.items().has(kept) }
+
+    if @heap.peek() is some(top) and @live.has(top) { break }
+    @heap.pop(is_older)
   }
 }
 
@@ -58,40 +48,25 @@ pub fn Serials.oldest(self) -> Serial? {
     if @has(other) { result is some(oldest) and oldest <= other }
   }
 
-  @slots.get(@first_live)?.serial
+  @heap.peek()
 }
 
 pub fn Serials.has_several(self) -> Bool {
   claim result == any one: Serial, other: Serial { one != other and @has(one) and @has(other) }
 
-  spec live = @slots.filter(slot => slot.is_live)
-  prove if @size > 1 {
-    live[0].serial < live[1].serial and @has(live[0].serial) and @has(live[1].serial)
-  }
-
-  @size > 1
+  prove if @live.size > 1 { @has(@live.key_at(0)) and @has(@live.key_at(1)) }
+  @live.size > 1
 }
 
+// Returns the serials in no particular order.
 pub fn Serials.all(self) -> List<Serial> {
   claim every serial: Serial { result.has(serial) == @has(serial) }
 
-  @slots.filter(slot => slot.is_live).map(slot => slot.serial)
+  @live.keys()
 }
 
 pub spec fn Serials.has(self, serial: Serial) -> Bool {
   opaque
 
-  any slot in @slots { slot.is_live and slot.serial == serial }
-}
-
-// Whether every serial with a slot here, even a removed one, is less than `limit`.
-pub spec fn Serials.is_below(self, limit: Serial) -> Bool {
-  every slot in @slots { slot.serial < limit }
-}
-
-pub proof fn an_empty_queue_has_no_slots(serials: Serials) {
-  require every serial: Serial { not serials.has(serial) }
-  claim every limit: Serial { serials.is_below(limit) }
-
-  prove serials.oldest() is none
+  @live.has(serial)
 }

@@ -51,4 +51,30 @@ fn merging_into_a_placeholder() {
   check_time("merging into a placeholder", merging, allowed: asserting)
 }
 
-fn main() { merging_into_a_placeholder() }
+// Each merged link is older than all the others of its pair, so it has to go to their front.
+fn merging_ahead_of_many_sources() {
+  var table = Crosswalk.new()
+  asserting = time_of(() => {
+    _ = table.assert_link(Link(shop("A"), gtin("G"), "audit"))
+    for k in reverse 0..200 {
+      _ = table.assert_link(Link(shop("A"), gtin("bad{k}"), "till {k}"))
+    }
+
+    for n in 0..100_000 {
+      _ = table.assert_link(Link(shop("A"), gtin("0"), "invoice {n}"))
+    }
+  })
+
+  merging = time_of(() => {
+    for k in 0..200 { _ = table.rename(gtin("bad{k}"), "0", merge: true) }
+  })
+
+  oldest = List.filled_by(200, k => Link(shop("A"), gtin("0"), "till {199 - k}"))
+  check(table.held_links()[..200] == oldest, "the merged links keep their ages")
+  check_time("merging ahead of many sources", merging, allowed: asserting)
+}
+
+fn main() {
+  merging_into_a_placeholder()
+  merging_ahead_of_many_sources()
+}
