@@ -74,7 +74,38 @@ fn merging_ahead_of_many_sources() {
   check_time("merging ahead of many sources", merging, allowed: asserting)
 }
 
+fn dropping_many_sources() {
+  sources = 8_000
+  product = shop("A")
+  bin = Identifier("wh", "1")
+  var table = Crosswalk.new()
+  asserting = time_of(() => {
+    for n in 1..=sources { _ = table.assert_link(Link(product, bin, "s{n}")) }
+    for n in 1..=sources {
+      _ = table.assert_link(Link(product, Identifier("wh", "x{n}"), "scrape"))
+    }
+  })
+
+  dropping = time_of(() => {
+    for n in 1..=sources {
+      report = table.reload("s{n}", [])
+      check(report.lost == [Link(product, bin, "s{n}")], "the source's link is lost")
+      check(report.newly_held.is_empty(), "no link is newly held")
+      rows = (report.old_rows.map(row => "{row}"), report.new_rows.map(row => "{row}"))
+      if n < sources {
+        check(report.gained.is_empty() and rows.0.is_empty() and rows.1.is_empty(), "no more")
+      } else {
+        check(report.gained == [Link(product, Identifier("wh", "x1"), "scrape")], "one gets in")
+        check(rows.0 == ["shop:A, wh:1"] and rows.1 == ["shop:A, wh:x1"], "it takes the row")
+      }
+    }
+  })
+
+  check_time("dropping many sources", dropping, allowed: asserting * 10)
+}
+
 fn main() {
   merging_into_a_placeholder()
   merging_ahead_of_many_sources()
+  dropping_many_sources()
 }
