@@ -230,6 +230,15 @@ proof fn follows_the_rename(
   prove not is_crossed(before.partition, before.links, from, side)
 }
 
+// Whether an identifier's row has a pair that no source would link, once some links were removed.
+pub spec fn Assembly.may_split(self, member: Identifier, removed: [Link]) -> Bool {
+  any link: Link {
+    @links.has(link) and @partition.is_together(link.first, member) and every other: Link {
+      if @links.has(other) and other.pair() == link.pair() { removed.has(other) }
+    }
+  }
+}
+
 // Whether `after` is `before`, except that the rows that `members` make up may have come apart.
 pub spec fn only_splits(before: Partition, after: Partition, members: [Identifier]) -> Bool {
   every one: Identifier, other: Identifier {

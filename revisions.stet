@@ -141,6 +141,11 @@ fn Crosswalk.apply(edit self, withdrawals: [Link], assertions: [Link]) -> Report
   claim @is_revision_of(before, withdrawals, assertions)
   claim is_report_of(result, before, self)
 
+  // Held links are looked up only for the rows where a pair loses its last source.
+  claim before LinkSet.touching(_, ends) {
+    every end in ends { (old @accepted).may_split(end, withdrawals) }
+  }
+
   were_accepted = @accepted.links.among(withdrawals)
   were_not_accepted = @accepted.links.missing(assertions)
   were_not_held = @held.missing(assertions)

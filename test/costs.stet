@@ -76,6 +76,9 @@ table Case                   | is_linear: Bool {
   list_a_small_source        | false
   reload_a_small_source      | false
   give_way_as_a_small_source | false
+  reload_an_invoice          | false
+  give_way_as_an_invoice     | false
+  revise_invoices_and_audit  | false
   rename_in_a_short_row      | false
   rename_a_held_end          | false
   merge_into_a_long_queue    | false
@@ -142,6 +145,18 @@ fn Case.run_once(self, edit table: Crosswalk, serial: Int) -> Bool {
     }
     :give_way_as_a_small_source => {
       table.give_way("audit").lost.is_empty() and table.is_accepted(audited)
+    }
+    :reload_an_invoice => {
+      // Other invoices vouch for both of the pairs that this one has had accepted.
+      source = "invoice {serial % small}"
+      feed = table.links_from(source)
+      table.reload(source, []).lost.size == 2 and table.reload(source, feed).gained.size == 2
+    }
+    :give_way_as_an_invoice => table.give_way("invoice {serial % small}").lost.is_empty()
+    :revise_invoices_and_audit => {
+      // Only the audit's row comes apart. The other loses two sources, one of them named twice.
+      links = [invoice(1, 1), audited, invoice(1, 2), invoice(1, 1)]
+      table.revise(links, []).old_rows.size == 1 and table.revise([], links).gained == links[..3]
     }
     :rename_in_a_short_row => {
       // One is an early link of a large source, and the other is in the row with many sources.
