@@ -181,7 +181,9 @@ links that compete for one identifier take several seconds, and twice as many ta
 `revise`, `reload`, `give_way` and `links_from` take time for the links that are named or belong to the
 source, their rows, and the held links that touch those rows, and not for the rest of the table. Each
 newly held link in a report costs one refusal. Dropping 100,000 links that compete for one identifier
-takes about 0.2 s, which is less than asserting them did.
+takes about 0.3 s, which is less than asserting them did. They spend no time on a row's held links if
+every pair that they withdraw from it is still linked by another source. So dropping 8,000 sources of
+one pair by a reload each, with 8,000 links held behind it, takes about 0.05 s.
 
 `rename` takes time for the old identifier's links and row, the held links that touch that row, and the
 rows that it joins or explains. Each renamed held link costs one refusal. Renaming 100,000 bins one at

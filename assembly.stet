@@ -40,8 +40,8 @@ pub fn Assembly.add(edit self, link: Link) {
   proof join_holds_together(old @partition, old @links, @partition, @links, link)
 }
 
-// Removes links, and then rebuilds their rows from the links that remain, which may leave them in
-// parts. Returns the identifiers that those rows had, once each.
+// Removes links. Each row where a pair has lost its last source is then rebuilt from the links that
+// remain, which may leave it in parts. Returns the identifiers that those rows had, once each.
 pub fn Assembly.remove(edit self, removed: [Link]) -> List<Identifier> {
   claim every other: Link {
     @links.has(other) == (not removed.has(other) and (old @links).has(other))
@@ -52,6 +52,7 @@ pub fn Assembly.remove(edit self, removed: [Link]) -> List<Identifier> {
     any link in removed { (old @partition).is_together(link.first, member) }
   }
 
+  claim every member in result { (old self).may_split(member, removed) }
   claim keeps_order(old @links, @links)
 
   var members = List<Identifier>()
@@ -67,9 +68,16 @@ pub fn Assembly.remove(edit self, removed: [Link]) -> List<Identifier> {
       any done in removed[..at] { (old @partition).is_together(done.first, member) }
     }
 
-    invariant every done in removed[..at] { not @partition.has_company(done.first) }
+    invariant every member in members { (old self).may_split(member, removed) }
+    invariant is_held_together(@partition, @links)
 
+    if not @links.has(link) { continue }
+
+    // While another source links the same pair, no row comes apart.
+    is_spare = @links.has_other_source(link)
     @links.remove(link)
+    if is_spare { continue }
+
     row = @partition.members(link.first)
 
     // An identifier that's alone has no row to rebuild, or its row is listed already.
@@ -91,18 +99,6 @@ pub fn Assembly.remove(edit self, removed: [Link]) -> List<Identifier> {
   }
 
   members
-}
-
-// Removes a link whose pair another source still links, which changes no row.
-pub fn Assembly.remove_spare(edit self, link: Link) {
-  proved require @links.has(link) and @links.has_other_source(link)
-  claim every other: Link {
-    @links.has(other) == (other != link and (old @links).has(other))
-  }
-
-  claim identical(@partition, old @partition) and keeps_order(old @links, @links)
-
-  @links.remove(link)
 }
 
 // Puts `to` in place of `from` in every link, and rebuilds the row of `from` from its renamed

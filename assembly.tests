@@ -22,6 +22,16 @@ test "a row that loses several links is rebuilt once, from those that remain" {
   expect assembly.partition.members(bin).sorted() == [supplied, bin]
 }
 
+test "a row is rebuilt only once one of its pairs has lost every source" {
+  vouched = ["a", "b", "c"].map(source => Link(bin, sku, source))
+  var assembly = Assembly.new()
+  for link in [feed, invoice] + vouched { assembly.add(link) }
+  expect assembly.remove([feed, vouched[1], feed]).is_empty()
+  expect assembly.partition.members(bin).sorted() == [sku, supplied, bin]
+  expect assembly.remove([vouched[2], vouched[0]]).sorted() == [sku, supplied, bin]
+  expect assembly.partition.members(bin) == [bin]
+}
+
 test "a renamed identifier takes the old one's place in its row, and brings its own" {
   new_bin = Identifier("warehouse", "W9")
   barcode = Identifier("gtin", "G1")

@@ -168,12 +168,6 @@ pub fn Crosswalk.withdraw(edit self, link: Link) -> List<Link> fails UnknownLink
 
   if not @is_accepted(link) { fail UnknownLink { link } }
 
-  // While another source links the same pair, no row comes apart, so no held link could get in.
-  if @accepted.links.has_other_source(link) {
-    @accepted.remove_spare(link)
-    return []
-  }
-
   members = @accepted.remove([link])
   candidates = @held.touching(members)
 

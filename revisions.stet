@@ -193,6 +193,9 @@ fn Crosswalk.withdraw_all(edit self, withdrawals: [Link], edit copies: RowCopies
   }
 
   claim every link in result { before.is_held(link) and not withdrawals.has(link) }
+  claim before LinkSet.touching(_, ends) {
+    every end in ends { (old @accepted).may_split(end, withdrawals) }
+  }
 
   leaving = withdrawals.filter(link => @is_accepted(link))
   for at, link in withdrawals {
@@ -329,6 +332,7 @@ fn remove(edit accepted: Assembly, leaving: [Link], edit copies: RowCopies) -> L
   }
 
   claim only_splits((old accepted).partition, accepted.partition, result)
+  claim every member in result { (old accepted).may_split(member, leaving) }
   claim keeps_order((old accepted).links, accepted.links)
 
   for at, link in leaving {

@@ -20,6 +20,14 @@ test "no held link is retried between a revision's withdrawals" {
   expect one_by_one.withdraw(first) == [till]
 }
 
+test "a source that a revision asserts comes too late to vouch for a pair that it withdraws" {
+  withdrawn = link("shop:A", "wh:1")
+  waiting = link("shop:A", "wh:2", "scrape")
+  late = link("shop:A", "wh:1", "audit")
+  var table = table_of([withdrawn, waiting])
+  expect table.revise([withdrawn], [late]).gained == [waiting] and table.held_links() == [late]
+}
+
 test "a revision names the first link that it can't withdraw, and changes nothing" {
   given = [link("shop:A", "wh:1"), link("shop:B", "wh:2"), link("shop:A", "wh:3")]
   var table = table_of(given)
