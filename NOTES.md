@@ -47,7 +47,8 @@ None.
 - A report compares only the table before the call with the table after it.
 - Those calls take time for the links named or belonging to the source, their rows and the held
   links that touch those rows, and not for the rest of the table. They spend no time on a row's held
-  links if, once all the withdrawals have gone, another source still links each pair withdrawn from it.
+  links if, once all the withdrawals have gone, another source still links each pair withdrawn from
+  that row.
 - A rename gives an identifier a new value in its own system, in every link that names it. Each link
   keeps its age, and nothing is remembered. It returns a revision's report, and takes time for the
   old identifier's links and row, the held links that touch that row, and the rows that it joins or

@@ -166,6 +166,7 @@ identifiers, `first` and `second`, and the `chain` that connects them through th
 - To save a table, pass `accepted_links() + held_links()` to `json.encode` or `bytes.encode`. To
   restore it, read them back as a `List<Link>`, and assert them in that order in a new table. A link
   is a nested record, so for a flat format such as CSV, copy its five parts to a record of your own.
+  A save has no checksum, so checking a file for damage is up to you.
 
 ## Speed
 `translate` takes constant time. Joining two rows takes time for the shorter one. An explanation or a
@@ -181,9 +182,9 @@ links that compete for one identifier take several seconds, and twice as many ta
 `revise`, `reload`, `give_way` and `links_from` take time for the links that are named or belong to the
 source, their rows, and the held links that touch those rows, and not for the rest of the table. Each
 newly held link in a report costs one refusal. Dropping 100,000 links that compete for one identifier
-takes about 0.3 s, which is less than asserting them did. They spend no time on a row's held links if
-every pair that they withdraw from it is still linked by another source. So dropping 8,000 sources of
-one pair by a reload each, with 8,000 links held behind it, takes about 0.05 s.
+takes about 0.3 s, which is less than asserting them did. A revision or a reload spends no time on a
+row's held links if another source still links every pair that it withdraws from that row. So dropping
+8,000 sources of one pair by a reload each, with 8,000 links held behind it, takes about 0.05 s.
 
 `rename` takes time for the old identifier's links and row, the held links that touch that row, and the
 rows that it joins or explains. Each renamed held link costs one refusal. Renaming 100,000 bins one at
@@ -258,16 +259,20 @@ The proofs assume that Stet's standard library is right, and that memory doesn't
 - That files saved by an earlier version are still read. No format but JSON and bytes is tested.
 - That a withdrawal spends no time on held links that don't touch its row. Its retry loop is proved
   to leave them alone, but no claim stops other code from reading them.
+- That a merge spends no time on other links held against the new value, nor a revision on the held
+  links of a row whose pairs all stay linked. They're proved not to look those up by their ends, but no
+  claim stops them from being read another way.
 - How long calls take. test/costs.stet times translating, joining, explaining, refusing, withdrawing,
-  listing a source, revising, reloading, giving way and renaming in a small table and in one 200 times
-  its size. It fails if a call is ten times slower than the costs above allow, so it won't notice a
-  small slowdown, or one that's the same at each size. test/large_tables.stet fails if dropping the
-  100,000 competing links takes five times as long as asserting them.
+  listing a source, revising, reloading, giving way, renaming and merging in a small table and in one
+  200 times its size. It fails if a call is ten times slower than the costs above allow, so it won't
+  notice a small slowdown, or one that's the same at each size. test/large_tables.stet fails if dropping
+  the 100,000 competing links takes five times as long as asserting them. test/long_queues.stet fails if
+  the 200 merges take as long as asserting their table did, or dropping the 8,000 sources ten times that.
 
 The tests also compare the package with a slow model of the spec, over random steps. Memory was
 measured by hand, and nothing checks it.
 
 ## What's checked at run time
-`stet add` says that the package has 6 calls of `panic`. Five are internal checks, which are proved
-never to fail. The sixth stops a table that has used up its 2^63 numbers for links or for rows,
+`stet add` says that the package has 5 calls of `panic`. Four are internal checks, which are proved
+never to fail. The fifth stops a table that has used up its 2^63 numbers for links or for rows,
 which would take centuries of nonstop calls.

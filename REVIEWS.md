@@ -1,4 +1,6 @@
 # Reviews
+The owner has settled all nine questions below. A rename to a value in use (1) and an empty value (4)
+now fail, and the first two costs in 3 are gone. The rest stay as they were built.
 
 ## 2027-01-08, at c4c2b57
 **No bug found.**
