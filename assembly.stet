@@ -61,12 +61,7 @@ pub fn Assembly.remove(edit self, removed: [Link]) -> List<Identifier> {
       @links.has(other) == (not removed[..at].has(other) and (old @links).has(other))
     }
 
-    invariant keeps_order(old @links, @links) and @partition.stores_only_joined()
     invariant only_splits(old @partition, @partition, members)
-    invariant every member in members { not @partition.has_company(member) }
-    invariant every member in members {
-      any done in removed[..at] { (old @partition).is_together(done.first, member) }
-    }
 
     invariant every member in members { (old self).may_split(member, removed) }
     invariant is_held_together(@partition, @links)

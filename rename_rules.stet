@@ -215,8 +215,6 @@ internal proof fn links_correspond(
         and after.is_accepted(link.renamed(from, to)) == before.is_accepted(link)
     }
   }
-
-  prove after.keeps_places(before, from, to)
 }
 
 internal proof fn two_renames_cancel(

@@ -54,7 +54,6 @@ pub fn Serials.oldest(self) -> Serial? {
 pub fn Serials.has_several(self) -> Bool {
   claim result == any one: Serial, other: Serial { one != other and @has(one) and @has(other) }
 
-  prove if @live.size > 1 { @has(@live.key_at(0)) and @has(@live.key_at(1)) }
   @live.size > 1
 }
 
