@@ -202,7 +202,11 @@ pub fn Crosswalk.withdraw(edit self, link: Link) -> List<Link> fails UnknownLink
       continue
     }
 
-    prove before.is_held(candidate) and not before.is_accepted(candidate)
+    // Citing the lemma keeps this proof quick.
+    prove before.is_held(candidate) and not before.is_accepted(candidate) by {
+      no_link_is_in_both_lists(before)
+    }
+
     prove not candidates[..at].has(candidate)
     prove not @accepted.links.has(candidate)
     @held.remove(candidate)

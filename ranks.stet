@@ -112,6 +112,14 @@ proof fn steps_make_a_revision(
         or (midway.is_accepted(one) and midway.is_held(other))
     }
   }
+
+  // These steps keep the proof quick.
+  no_link_is_in_both_lists(after)
+  prove every link: Link {
+    if after.is_held(link) { not midway.is_accepted(link) }
+  }
+
+  prove before.ranks_in_order(after.held, withdrawals, assertions)
 }
 
 proof fn kept_links_rank_in_order(before: Crosswalk, held: LinkSet, withdrawals: [Link]) {
