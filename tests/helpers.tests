@@ -1,6 +1,6 @@
 // Short ways to write identifiers, links, tables and reports.
 
-import crosswalk { Crosswalk, Identifier, Link, Report }
+import crosswalk { Crosswalk, Identifier, Link, Refusal, Report }
 
 // Reads "system:value".
 pub fn id(text: Str) -> Identifier {
@@ -16,6 +16,12 @@ pub fn table_of(links: [Link]) -> Crosswalk {
   table
 }
 
+pub fn printed_rows(table: Crosswalk) -> List<Text> { table.rows().map(row => "{row}") }
+
+pub fn clashing_pairs(refusal: Refusal) -> List<Text> {
+  refusal.clashes.map(clash => "{clash.first} with {clash.second}")
+}
+
 // A report with its rows as they're printed, and each newly held link with its clashing pairs.
 pub data Summary {
   gained: List<Link> = [],
@@ -29,9 +35,7 @@ pub fn summary(report: Report) -> Summary {
   Summary {
     gained: report.gained,
     lost: report.lost,
-    newly_held: report.newly_held.map(refusal => {
-      (refusal.link, refusal.clashes.map(clash => "{clash.first} with {clash.second}"))
-    }),
+    newly_held: report.newly_held.map(refusal => (refusal.link, clashing_pairs(refusal))),
     old_rows: report.old_rows.map(row => "{row}"),
     new_rows: report.new_rows.map(row => "{row}"),
   }

@@ -1,5 +1,5 @@
 import crosswalk { TooManyWithdrawals, WrongSource }
-import ./helpers { Summary, link, summary, table_of }
+import ./helpers { Summary, link, printed_rows, summary, table_of }
 
 test "a reload swaps two bins, and the link that stays keeps its age" {
   given = [link("shop:A", "wh:1"), link("shop:B", "wh:2"), link("shop:C", "wh:3")]
@@ -64,4 +64,22 @@ test "a report's refusals are as things stand at the end" {
     newly_held: [(refused, ["maker:N with maker:M", "wh:2 with wh:1"])],
     new_rows: ["gtin:G, maker:N, wh:2", "maker:M, shop:A, wh:1"],
   }
+}
+
+test "a whole feed doesn't undo a cut-off one" {
+  feed = [link("shop:A", "wh:1"), link("shop:B", "wh:2")]
+  scraped = link("shop:B", "wh:7", "scrape")
+  var table = table_of(feed[..] + [scraped])
+  expect summary(table.reload("feed", feed[..1])) == Summary {
+    gained: [scraped],
+    lost: [feed[1]],
+    old_rows: ["shop:B, wh:2"],
+    new_rows: ["shop:B, wh:7"],
+  }
+
+  expect summary(table.reload("feed", feed))
+    == Summary { newly_held: [(feed[1], ["wh:7 with wh:2"])] }
+
+  _ = table.give_way("scrape")
+  expect printed_rows(table) == ["shop:A, wh:1", "shop:B, wh:2"] and table.held_links() == [scraped]
 }

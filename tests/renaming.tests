@@ -1,5 +1,5 @@
 import crosswalk { EmptyNewValue, IdentifierInUse, RenameClash, UnknownIdentifier }
-import ./helpers { Summary, id, link, summary, table_of }
+import ./helpers { Summary, clashing_pairs, id, link, summary, table_of }
 
 test "a bin is renumbered" {
   given = [link("shop:A", "wh:1"), link("shop:B", "wh:2"), link("gtin:G", "wh:1", "audit")]
@@ -193,4 +193,36 @@ test "links that a merge makes the same count once, where the one ahead was" {
   expect table.rename(id("wh:{from}"), to, merge: true).newly_held.is_empty()
   expect table.accepted_links() == [link("shop:A", "wh:{to}"), unrelated]
   expect table.held_links() == [link("shop:C", "wh:{to}"), waiting]
+}
+
+test "a stale feed after a rename lets a waiting link take the row" {
+  stale = link("shop:A", "wh:1")
+  scraped = link("shop:A", "wh:2", "scrape")
+  var table = table_of([stale, scraped, link("gtin:G", "wh:1", "audit")])
+  _ = table.rename(id("wh:1"), "9")
+  expect summary(table.reload("feed", [stale])) == Summary {
+    gained: [scraped],
+    lost: [link("shop:A", "wh:9")],
+    newly_held: [(stale, ["wh:2 with wh:1"])],
+    old_rows: ["gtin:G, shop:A, wh:9"],
+    new_rows: ["gtin:G, wh:9", "shop:A, wh:2"],
+  }
+}
+
+test "two bins swap numbers by way of an unused one" {
+  var table =
+    table_of([link("shop:A", "wh:1"), link("shop:B", "wh:2"), link("shop:A", "wh:2", "scrape")])
+  for (from, to) in [("1", "T"), ("2", "1"), ("T", "2")] { _ = table.rename(id("wh:{from}"), to) }
+  scraped = link("shop:A", "wh:1", "scrape")
+  expect table.accepted_links() == [link("shop:A", "wh:2"), link("shop:B", "wh:1")]
+  expect table.held_links() == [scraped]
+  refusal = table.refusal(scraped) else panic("it's held")
+  expect clashing_pairs(refusal) == ["shop:A with shop:B", "wh:2 with wh:1"]
+}
+
+test "a merge that only drops a held repeat has an empty report" {
+  accepted = link("shop:A", "wh:1")
+  var table = table_of([accepted, link("shop:A", "wh:2")])
+  expect summary(table.rename(id("wh:2"), "1", merge: true)) == Summary {}
+  expect table.accepted_links() == [accepted] and table.held_links().is_empty()
 }

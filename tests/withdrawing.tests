@@ -1,5 +1,5 @@
 import crosswalk { UnknownLink }
-import ./helpers { id, link, table_of }
+import ./helpers { id, link, printed_rows, table_of }
 
 test "withdrawing a link splits its row" {
   middle = link("b:1", "c:1")
@@ -68,4 +68,28 @@ test "one source can't withdraw another's link" {
   var table = table_of([link("a:1", "b:1", "feed")])
   expect table.withdraw(link("a:1", "b:1", "audit")) fails UnknownLink { .. }
   expect table.translate(id("a:1"), "b") == id("b:1")
+}
+
+test "a younger link that got in earlier stays, and blocks an older one" {
+  feed = [link("shop:A", "wh:1"), link("shop:B", "wh:2")]
+  audit = link("shop:A", "wh:2", "audit")
+  till = link("shop:A", "wh:3", "till")
+  var table = table_of(feed[..] + [audit, till])
+  expect table.withdraw(feed[0]) == [till]
+  expect table.withdraw(feed[1]).is_empty() and table.held_links() == [audit]
+  refusal = table.refusal(audit) else panic("it's held")
+  expect refusal.clashes.map(clash => "{clash.chain}") == ["wh:3 -[till]- shop:A -[audit]- wh:2"]
+}
+
+test "a loop keeps a row together until a second link goes" {
+  direct = link("shop:A", "wh:1")
+  audit = link("gtin:G", "wh:1", "audit")
+  scraped = link("shop:A", "wh:2", "scrape")
+  var table = table_of([link("gtin:G", "shop:A"), direct, audit, scraped])
+  expect table.withdraw(direct).is_empty() and table.translate(id("shop:A"), "wh") == id("wh:1")
+  chain = table.explain_translation(id("shop:A"), "wh") else panic("it translates")
+  expect "{chain}" == "shop:A -[feed]- gtin:G -[audit]- wh:1"
+
+  expect table.withdraw(audit) == [scraped]
+  expect printed_rows(table) == ["gtin:G, shop:A, wh:2"]
 }
