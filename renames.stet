@@ -110,11 +110,11 @@ pub fn Crosswalk.rename(
     fail RenameClash { identifier, value, first, second }
   }
 
-  @apply_rename(identifier, target)
+  @rename_and_report(identifier, target)
 }
 
 // Makes a rename that its caller has checked.
-fn Crosswalk.apply_rename(edit self, from: Identifier, to: Identifier) -> Report {
+fn Crosswalk.rename_and_report(edit self, from: Identifier, to: Identifier) -> Report {
   spec before = old self
 
   proved require @accepted.partition.is_only_clash(from, to) and to.value != ""

@@ -14,8 +14,8 @@ pub data Report {
   new_rows: List<Row>,        // Those that exist only after.
 }
 
-// Copies of some rows. A revision adds each row just before it first changes it, so that it can
-// compare two tables without copying or reading the rest.
+// Copies of some rows, as they were when a call began. A revision or a rename adds each row before
+// it first changes it, so that it can compare two tables without copying or reading the rest.
 internal type RowCopies {
   identifiers: Set<Identifier>,
   rows: Set<Row>,  // Only those of two or more identifiers.
@@ -38,7 +38,7 @@ internal fn RowCopies.new(original: Partition) -> RowCopies {
 // Copies an identifier's row, unless an earlier copy has that identifier.
 internal fn RowCopies.add(edit self, identifier: Identifier, now: Partition) {
   proved require @covers(now)
-  claim identical(@original, old @original) and @covers(now)
+  claim @keeps_up(old self, now)
   claim every other: Identifier {
     @has(other) == ((old self).has(other) or now.is_together(identifier, other))
   }
@@ -96,6 +96,11 @@ internal spec fn RowCopies.covers(self, now: Partition) -> Bool {
   every one: Identifier, other: Identifier {
     @has(one) or now.is_together(one, other) == @original.is_together(one, other)
   }
+}
+
+// Whether these are still copies of the same original as `earlier`, and have missed no change.
+internal spec fn RowCopies.keeps_up(self, earlier: RowCopies, now: Partition) -> Bool {
+  @covers(now) and identical(@original, earlier.original)
 }
 
 // Whether these are the rows that `one` has and `other` doesn't, sorted.

@@ -46,7 +46,7 @@ pub fn Crosswalk.revise(edit self, withdrawals: [Link], assertions: [Link]) -> R
 
   if withdrawals.first_where(link => not @has(link)) is some(link) { fail UnknownLink { link } }
   refuse_empty_values(assertions)
-  @apply(withdrawals, assertions)
+  @revise_and_report(withdrawals, assertions)
 }
 
 // Makes a source's links those of its whole feed, by a revision that withdraws the ones that the
@@ -102,7 +102,7 @@ pub fn Crosswalk.reload(edit self, source: Str, feed: [Link], limit: Size? = non
     fail TooManyWithdrawals { count: withdrawals.size, limit: most }
   }
 
-  report = @apply(withdrawals, feed)
+  report = @revise_and_report(withdrawals, feed)
   proof nothing_new_changes_nothing(before, self, withdrawals, feed)
   report
 }
@@ -123,7 +123,7 @@ pub fn Crosswalk.give_way(edit self, source: Str) -> Report {
   }
 
   given = @links_from(source)
-  @apply(given, given)
+  @revise_and_report(given, given)
 }
 
 fn refuse_empty_values(assertions: [Link]) fails EmptyValue {
@@ -134,7 +134,7 @@ fn refuse_empty_values(assertions: [Link]) fails EmptyValue {
 
 // Makes a revision that its caller has checked. Only the links that it names or releases can
 // change, so the report compares just those.
-fn Crosswalk.apply(edit self, withdrawals: [Link], assertions: [Link]) -> Report {
+fn Crosswalk.revise_and_report(edit self, withdrawals: [Link], assertions: [Link]) -> Report {
   spec before = old self
 
   proved require every link in assertions { not link.has_empty_value() }
@@ -183,7 +183,7 @@ fn Crosswalk.withdraw_all(edit self, withdrawals: [Link], edit copies: RowCopies
   spec before = old self
 
   proved require copies.covers(@accepted.partition)
-  claim copies.covers(@accepted.partition) and identical(copies.original, old copies.original)
+  claim copies.keeps_up(old copies, @accepted.partition)
   claim @is_revision_of(before, withdrawals, [])
   claim every link: Link {
     @is_accepted(link)
@@ -208,7 +208,7 @@ fn Crosswalk.withdraw_all(edit self, withdrawals: [Link], edit copies: RowCopies
     @held.remove(link)
   }
 
-  members = remove(edit @accepted, leaving, edit copies)
+  members = copy_rows_and_remove(edit @accepted, leaving, edit copies)
 
   candidates = @held.touching(members)
   spec remaining = @accepted
@@ -234,7 +234,7 @@ fn Crosswalk.withdraw_all(edit self, withdrawals: [Link], edit copies: RowCopies
 
     invariant keeps_order(before.held, @held)
     invariant before.ranks_in_order(@accepted.links, withdrawals, [])
-    invariant copies.covers(@accepted.partition) and identical(copies.original, old copies.original)
+    invariant copies.keeps_up(old copies, @accepted.partition)
     invariant every link in released { candidates[..at].has(link) }
     invariant every waiting: Link {
       if @held.has(waiting) and not candidates[at..].has(waiting) {
@@ -262,7 +262,7 @@ fn Crosswalk.withdraw_all(edit self, withdrawals: [Link], edit copies: RowCopies
 
     @held.remove(candidate)
     spec so_far = @accepted.links
-    accept(edit @accepted, candidate, edit copies)
+    copy_rows_and_add(edit @accepted, candidate, edit copies)
     proof lowest_rank_goes_last(before, so_far, @accepted.links, candidate, withdrawals, [])
     released.push(candidate)
   }
@@ -277,7 +277,7 @@ fn Crosswalk.assert_all(edit self, assertions: [Link], edit copies: RowCopies) {
 
   proved require copies.covers(@accepted.partition)
   proved require every link in assertions { not link.has_empty_value() }
-  claim copies.covers(@accepted.partition) and identical(copies.original, old copies.original)
+  claim copies.keeps_up(old copies, @accepted.partition)
   claim @is_revision_of(before, [], assertions)
   claim every link: Link {
     @has(link) == (before.has(link) or assertions.has(link))
@@ -300,7 +300,7 @@ fn Crosswalk.assert_all(edit self, assertions: [Link], edit copies: RowCopies) {
     }
 
     invariant before.ranks_in_order(@accepted.links, [], assertions)
-    invariant copies.covers(@accepted.partition) and identical(copies.original, old copies.original)
+    invariant copies.keeps_up(old copies, @accepted.partition)
     invariant before.ranks_in_order(@held, [], assertions)
     invariant every waiting: Link {
       if @held.has(waiting) {
@@ -318,15 +318,19 @@ fn Crosswalk.assert_all(edit self, assertions: [Link], edit copies: RowCopies) {
       proof higher_ranks_block(before, link, @accepted, [], assertions)
       @held.add(link)
     } else {
-      accept(edit @accepted, link, edit copies)
+      copy_rows_and_add(edit @accepted, link, edit copies)
     }
   }
 }
 
-// A revision changes rows only through this and `accept`, which copy each row first.
-fn remove(edit accepted: Assembly, leaving: [Link], edit copies: RowCopies) -> List<Identifier> {
+// A revision changes rows only through this and `copy_rows_and_add`, so its report misses none.
+fn copy_rows_and_remove(
+  edit accepted: Assembly,
+  leaving: [Link],
+  edit copies: RowCopies,
+) -> List<Identifier> {
   proved require copies.covers(accepted.partition)
-  claim copies.covers(accepted.partition) and identical(copies.original, old copies.original)
+  claim copies.keeps_up(old copies, accepted.partition)
   claim every other: Link {
     accepted.links.has(other) == (not leaving.has(other) and (old accepted).links.has(other))
   }
@@ -336,7 +340,7 @@ fn remove(edit accepted: Assembly, leaving: [Link], edit copies: RowCopies) -> L
   claim keeps_order((old accepted).links, accepted.links)
 
   for at, link in leaving {
-    invariant copies.covers(accepted.partition) and identical(copies.original, old copies.original)
+    invariant copies.keeps_up(old copies, accepted.partition)
     invariant every done in leaving[..at] { copies.has(done.first) }
 
     copies.add(link.first, accepted.partition)
@@ -345,11 +349,11 @@ fn remove(edit accepted: Assembly, leaving: [Link], edit copies: RowCopies) -> L
   accepted.remove(leaving)
 }
 
-fn accept(edit accepted: Assembly, link: Link, edit copies: RowCopies) {
+fn copy_rows_and_add(edit accepted: Assembly, link: Link, edit copies: RowCopies) {
   proved require not accepted.links.has(link)
   proved require not accepted.partition.would_clash(link.first, link.second)
   proved require copies.covers(accepted.partition)
-  claim copies.covers(accepted.partition) and identical(copies.original, old copies.original)
+  claim copies.keeps_up(old copies, accepted.partition)
   claim every other: Link {
     accepted.links.has(other) == (other == link or (old accepted).links.has(other))
   }
