@@ -9,7 +9,7 @@ pub module
 must only panic explicitly
 must terminate
 
-part ranks, rename_rules, renames, revisions
+part ranks, releases, rename_rules, renames, revisions
 
 import ./assembly { Assembly, fewer_links_join_less, only_links_give_company, only_splits }
 import ./counters { next_number }
@@ -150,10 +150,8 @@ pub fn Crosswalk.withdraw(edit self, link: Link) -> List<Link> fails UnknownLink
   // Those that get in become the newest accepted links, in the order they're returned.
   claim if succeeds { @accepted.links.ends_with(result) }
 
-  // No link stays held because a younger one was let in ahead of it.
-  claim every waiting: Link {
-    if @is_held(waiting) { before.is_blocked_by_seniors(waiting, @accepted) }
-  }
+  // As in any revision, no link stays held because a younger one was let in ahead of it.
+  claim if succeeds { @is_revision_of(before, [link], []) }
 
   // A link is tried again only if it touches the withdrawn link's row.
   claim before Assembly.blocks(_, retried) {
@@ -168,78 +166,8 @@ pub fn Crosswalk.withdraw(edit self, link: Link) -> List<Link> fails UnknownLink
 
   if not @is_accepted(link) { fail UnknownLink { link } }
 
-  members = @accepted.remove([link])
-  candidates = @held.touching(members)
-
-  // Only this link's row can come apart, so a held link with no end in it is still blocked.
-  prove every waiting: Link {
-    if @held.has(waiting) and not candidates.has(waiting) {
-      @accepted.partition.would_clash(waiting.first, waiting.second)
-    }
-  }
-
-  var released = List<Link>()
-  for at, candidate in candidates {
-    invariant every other: Link {
-      @accepted.links.has(other)
-          == ((before.is_accepted(other) and other != link) or released.has(other))
-        and @held.has(other) == (before.is_held(other) and not released.has(other))
-    }
-
-    invariant keeps_order(before.accepted.links, @accepted.links)
-    invariant @accepted.links.ends_with(released)
-    invariant every other in released { candidates[..at].has(other) }
-    invariant every waiting: Link {
-      if @held.has(waiting) and not candidates[at..].has(waiting) {
-        @accepted.partition.would_clash(waiting.first, waiting.second)
-          and before.is_blocked_by_seniors(waiting, @accepted)
-      }
-    }
-
-    if @accepted.blocks(candidate) {
-      // The links that are accepted so far are all senior to it.
-      proof seniors_block(before, candidate, @accepted)
-      continue
-    }
-
-    // Citing the lemma keeps this proof quick.
-    prove before.is_held(candidate) and not before.is_accepted(candidate) by {
-      no_link_is_in_both_lists(before)
-    }
-
-    prove not candidates[..at].has(candidate)
-    prove not @accepted.links.has(candidate)
-    @held.remove(candidate)
-    spec so_far = @accepted.links
-    @accepted.add(candidate)
-    proof adding_extends_the_end(so_far, @accepted.links, released, candidate)
-    released.push(candidate)
-  }
-
-  released
-}
-
-// Whether some of the links that are accepted `now` are enough to block a held link, though each of
-// them was either accepted in this table already, or held here for longer.
-spec fn Crosswalk.is_blocked_by_seniors(self, waiting: Link, now: Assembly) -> Bool {
-  any seniors: Assembly {
-    seniors.partition.would_clash(waiting.first, waiting.second) and every link: Link {
-      if seniors.links.has(link) {
-        now.links.has(link) and (@is_accepted(link) or @held.is_older(link, waiting))
-      }
-    }
-  }
-}
-
-proof fn seniors_block(before: Crosswalk, waiting: Link, now: Assembly) {
-  require now.partition.would_clash(waiting.first, waiting.second)
-  require every link: Link {
-    if now.links.has(link) {
-      before.is_accepted(link) or before.held.is_older(link, waiting)
-    }
-  }
-
-  claim before.is_blocked_by_seniors(waiting, now)
+  var copies = RowCopies.unwanted(@accepted.partition)
+  @remove_and_retry([link], edit copies)
 }
 
 // Returns what another system calls the same thing, or none if no accepted links say. In its own

@@ -131,22 +131,48 @@ proof fn kept_links_rank_in_order(before: Crosswalk, held: LinkSet, withdrawals:
   claim before.ranks_in_order(held, withdrawals, [])
 }
 
-proof fn lowest_rank_goes_last(
+proof fn released_links_rank_in_order(
   before: Crosswalk,
-  set: LinkSet,
-  grown: LinkSet,
-  link: Link,
+  accepted: LinkSet,
+  released: [Link],
   withdrawals: [Link],
-  assertions: [Link],
 ) {
-  require before.ranks_in_order(set, withdrawals, assertions)
-  require keeps_order(set, grown), grown.is_newest(link)
-  require every other: Link { grown.has(other) == (other == link or set.has(other)) }
-  require every other: Link {
-    if set.has(other) { before.outranks(other, link, withdrawals, assertions) }
+  require keeps_order(before.accepted.links, accepted), accepted.ends_with(released)
+  require before.held.is_oldest_first(released)
+  require every link in released { before.is_held(link) and not withdrawals.has(link) }
+  require every link: Link {
+    accepted.has(link)
+      == ((before.is_accepted(link) and not withdrawals.has(link)) or released.has(link))
   }
 
-  claim before.ranks_in_order(grown, withdrawals, assertions)
+  claim before.ranks_in_order(accepted, withdrawals, [])
+}
+
+// Taking out the held withdrawals beforehand changes the rank of no link that's kept.
+proof fn held_links_can_go_first(
+  before: Crosswalk,
+  midway: Crosswalk,
+  after: Crosswalk,
+  withdrawals: [Link],
+  leaving: [Link],
+) {
+  require identical(midway.accepted, before.accepted), keeps_order(before.held, midway.held)
+  require every link: Link {
+    midway.is_held(link) == (before.is_held(link) and not withdrawals.has(link))
+      and leaving.has(link) == (before.is_accepted(link) and withdrawals.has(link))
+  }
+
+  require after.is_revision_of(midway, leaving, [])
+  claim after.is_revision_of(before, withdrawals, [])
+
+  no_link_is_in_both_lists(before)
+  prove every link: Link {
+    midway.keeps(link, leaving) == before.keeps(link, withdrawals)
+  }
+
+  prove every one: Link, other: Link {
+    if midway.outranks(one, other, leaving, []) { before.outranks(one, other, withdrawals, []) }
+  }
 }
 
 proof fn nothing_new_changes_nothing(

@@ -185,49 +185,3 @@ fn Crosswalk.rename_links(edit self, from: Identifier, to: Identifier) -> List<L
   proof steps_make_a_rename(before, renamed.links, waiting, self, released, from, to)
   released
 }
-
-// Lets in some held links that have both ends in one row, oldest first, which changes no row.
-// Returns those that weren't accepted already.
-fn release_within_row(edit accepted: Assembly, edit held: LinkSet, within: [Link]) -> List<Link> {
-  spec rows = (old accepted).partition
-
-  proved require every link in within { accepted.partition.is_together(link.first, link.second) }
-  claim every one: Identifier, other: Identifier {
-    accepted.partition.is_together(one, other) == rows.is_together(one, other)
-  }
-
-  claim every link: Link {
-    held.has(link) == ((old held).has(link) and not within.has(link))
-  }
-
-  claim are_released(result, (old accepted).links, old held, accepted.links, held)
-
-  unblocked = held.among(within)
-  var released = List<Link>()
-  for at, link in unblocked {
-    invariant every one: Identifier, other: Identifier {
-      accepted.partition.is_together(one, other) == rows.is_together(one, other)
-    }
-
-    invariant every other: Link {
-      held.has(other) == ((old held).has(other) and not unblocked[..at].has(other))
-        and accepted.links.has(other)
-          == ((old accepted).links.has(other) or unblocked[..at].has(other))
-        and released.has(other)
-          == (unblocked[..at].has(other) and not (old accepted).links.has(other))
-    }
-
-    invariant keeps_order(old held, held) and keeps_order((old accepted).links, accepted.links)
-    invariant accepted.links.ends_with(released) and (old held).is_oldest_first(released)
-
-    held.remove(link)
-    if accepted.links.has(link) { continue }
-    prove rows.is_together(link.first, link.second)
-    spec so_far = accepted.links
-    accepted.add(link)
-    proof adding_extends_the_end(so_far, accepted.links, released, link)
-    released.push(link)
-  }
-
-  released
-}

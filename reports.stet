@@ -19,6 +19,7 @@ pub data Report {
 internal type RowCopies {
   identifiers: Set<Identifier>,
   rows: Set<Row>,  // Only those of two or more identifiers.
+  pub readonly is_wanted: Bool,
   pub readonly original: ProofOnly<Partition>,
 }
   claim every one: Identifier, other: Identifier {
@@ -29,21 +30,30 @@ internal type RowCopies {
   }
 
 internal fn RowCopies.new(original: Partition) -> RowCopies {
-  claim identical(result.original, original)
+  claim identical(result.original, original) and result.is_wanted
   claim every identifier: Identifier { not result.has(identifier) }
 
-  RowCopies { identifiers: Set(), rows: Set(), original: proof_only(original) }
+  RowCopies { identifiers: Set(), rows: Set(), is_wanted: true, original: proof_only(original) }
+}
+
+// For a call that makes no report. These copy nothing, and can't be compared.
+internal fn RowCopies.unwanted(original: Partition) -> RowCopies {
+  claim result.covers(original)
+
+  RowCopies { ..RowCopies.new(original), is_wanted: false }
 }
 
 // Copies an identifier's row, unless an earlier copy has that identifier.
 internal fn RowCopies.add(edit self, identifier: Identifier, now: Partition) {
   proved require @covers(now)
   claim @keeps_up(old self, now)
-  claim every other: Identifier {
-    @has(other) == ((old self).has(other) or now.is_together(identifier, other))
+  claim if @is_wanted {
+    every other: Identifier {
+      @has(other) == ((old self).has(other) or now.is_together(identifier, other))
+    }
   }
 
-  if @identifiers.has(identifier) { return }
+  if not @is_wanted or @identifiers.has(identifier) { return }
   row = Row.of(identifier, now)
   prove every other: Row {
     if other.is_in(@original) and row.identifiers.has(other.identifiers[0]) { other == row }
@@ -57,12 +67,12 @@ internal fn RowCopies.add(edit self, identifier: Identifier, now: Partition) {
 
 // Returns the rows that have gone since they were copied, and those that have come in their place.
 internal fn RowCopies.compare(self, now: Partition) -> (List<Row>, List<Row>) {
-  proved require @covers(now)
+  proved require @is_wanted and @covers(now)
   claim are_only_in(result.0, @original, now) and are_only_in(result.1, now, @original)
 
   var current = RowCopies.new(now)
   for identifier in @identifiers {
-    invariant identical(current.original, now)
+    invariant identical(current.original, now) and current.is_wanted
     invariant every other: Identifier {
       if @has(other) { current.has(other) or _rest.has(other) } else { not current.has(other) }
     }
@@ -74,7 +84,7 @@ internal fn RowCopies.compare(self, now: Partition) -> (List<Row>, List<Row>) {
 }
 
 fn RowCopies.rows_not_in(self, other: RowCopies) -> List<Row> {
-  proved require @covers(other.original)
+  proved require @is_wanted and @covers(other.original)
   proved require every identifier: Identifier { @has(identifier) == other.has(identifier) }
   claim are_only_in(result, @original, other.original)
 
@@ -91,16 +101,16 @@ internal spec fn RowCopies.has(self, identifier: Identifier) -> Bool {
   @identifiers.has(identifier)
 }
 
-// Whether every row that has changed since the original was copied first.
+// Whether every row that has changed since the original was copied first, if copies are wanted.
 internal spec fn RowCopies.covers(self, now: Partition) -> Bool {
-  every one: Identifier, other: Identifier {
+  not @is_wanted or every one: Identifier, other: Identifier {
     @has(one) or now.is_together(one, other) == @original.is_together(one, other)
   }
 }
 
 // Whether these are still copies of the same original as `earlier`, and have missed no change.
 internal spec fn RowCopies.keeps_up(self, earlier: RowCopies, now: Partition) -> Bool {
-  @covers(now) and identical(@original, earlier.original)
+  @covers(now) and identical(@original, earlier.original) and @is_wanted == earlier.is_wanted
 }
 
 // Whether these are the rows that `one` has and `other` doesn't, sorted.

@@ -208,66 +208,9 @@ fn Crosswalk.withdraw_all(edit self, withdrawals: [Link], edit copies: RowCopies
     @held.remove(link)
   }
 
-  members = copy_rows_and_remove(edit @accepted, leaving, edit copies)
-
-  candidates = @held.touching(members)
-  spec remaining = @accepted
-  prove every waiting: Link {
-    if @held.has(waiting) and not candidates.has(waiting) {
-      remaining.partition.would_clash(waiting.first, waiting.second)
-        and before.is_outranked(waiting, remaining, withdrawals, [])
-    }
-  } by {
-    prove remaining.partition.would_clash(waiting.first, waiting.second)
-    higher_ranks_block(before, waiting, remaining, withdrawals, [])
-  }
-
-  prove before.held.is_oldest_first(candidates)
-  var released = List<Link>()
-  for at, candidate in candidates {
-    invariant every link: Link {
-      @accepted.links.has(link)
-          == ((before.is_accepted(link) and not withdrawals.has(link)) or released.has(link))
-        and @held.has(link)
-          == (before.is_held(link) and not withdrawals.has(link) and not released.has(link))
-    }
-
-    invariant keeps_order(before.held, @held)
-    invariant before.ranks_in_order(@accepted.links, withdrawals, [])
-    invariant copies.keeps_up(old copies, @accepted.partition)
-    invariant every link in released { candidates[..at].has(link) }
-    invariant every waiting: Link {
-      if @held.has(waiting) and not candidates[at..].has(waiting) {
-        @accepted.partition.would_clash(waiting.first, waiting.second)
-          and before.is_outranked(waiting, @accepted, withdrawals, [])
-      }
-    }
-
-    prove before.is_held(candidate)
-      and not before.is_accepted(candidate)
-      and not withdrawals.has(candidate)
-    prove every link in released {
-      before.held.is_older(link, candidate) and not withdrawals.has(link)
-    }
-
-    prove not @accepted.links.has(candidate)
-    prove every link: Link {
-      if @accepted.links.has(link) { before.outranks(link, candidate, withdrawals, []) }
-    }
-
-    if @accepted.blocks(candidate) {
-      proof higher_ranks_block(before, candidate, @accepted, withdrawals, [])
-      continue
-    }
-
-    @held.remove(candidate)
-    spec so_far = @accepted.links
-    copy_rows_and_add(edit @accepted, candidate, edit copies)
-    proof lowest_rank_goes_last(before, so_far, @accepted.links, candidate, withdrawals, [])
-    released.push(candidate)
-  }
-
-  proof kept_links_rank_in_order(before, @held, withdrawals)
+  spec midway = self
+  released = @remove_and_retry(leaving, edit copies)
+  proof held_links_can_go_first(before, midway, self, withdrawals, leaving)
   released
 }
 
@@ -341,7 +284,7 @@ fn copy_rows_and_remove(
 
   for at, link in leaving {
     invariant copies.keeps_up(old copies, accepted.partition)
-    invariant every done in leaving[..at] { copies.has(done.first) }
+    invariant every done in leaving[..at] { copies.has(done.first) or not copies.is_wanted }
 
     copies.add(link.first, accepted.partition)
   }
