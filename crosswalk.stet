@@ -9,7 +9,7 @@ pub module
 must only panic explicitly
 must terminate
 
-part ranks, releases, rename_rules, renames, revisions
+part ranks, releases, rename_rules, renames, report_rules, reports, revisions
 
 import ./assembly { Assembly, fewer_links_join_less, only_links_give_company, only_splits }
 import ./counters { next_number }
@@ -20,8 +20,8 @@ import ./link_set {
 import ./links
 import ./partition { Partition, is_joined }
 import ./refusals
-import ./reports { RowCopies, are_only_in }
 import ./routes { no_chain_is_shorter }
+import ./row_copies { RowCopies, are_only_in }
 import ./rows { same_members_same_row, sorted_rows }
 
 pub type Identifier = links.Identifier
@@ -30,7 +30,6 @@ pub type Chain = links.Chain
 pub type Row = rows.Row
 pub type Clash = refusals.Clash
 pub type Refusal = refusals.Refusal
-pub type Report = reports.Report
 
 pub type Outcome = accepted | held(Refusal)
 

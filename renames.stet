@@ -132,15 +132,7 @@ fn Crosswalk.rename_and_report(edit self, from: Identifier, to: Identifier) -> R
 
   released = @rename_links(from, to)
   proof only_its_links_change(before, self, from, to)
-
-  gained = @accepted.links.among(were_not_accepted + released)
-  prove @alone_accepts(gained, before)
-  prove every link: Link {
-    if @is_held(link) { were_not_held.has(link) == not before.is_held(link) }
-  }
-
-  (old_rows, new_rows) = copies.compare(@accepted.partition)
-  Report { gained, lost, newly_held: @explain_held(were_not_held), old_rows, new_rows }
+  @report_since(proof_only(before), lost, were_not_accepted + released, were_not_held, copies)
 }
 
 // Returns the held links that get in as a result.

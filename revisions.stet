@@ -158,24 +158,9 @@ fn Crosswalk.revise_and_report(edit self, withdrawals: [Link], assertions: [Link
   proof no_link_is_in_both_lists(before)
   proof no_link_is_in_both_lists(self)
 
-  gained = @accepted.links.among(released + were_not_accepted)
   lost = @accepted.links.missing(were_accepted)
   proof missing_links_keep_their_order(before.accepted.links, @accepted.links, were_accepted)
-  prove @alone_accepts(gained, before)
-
-  (old_rows, new_rows) = copies.compare(@accepted.partition)
-  Report { gained, lost, newly_held: @explain_held(were_not_held), old_rows, new_rows }
-}
-
-// Returns a refusal for each of these links that's held, oldest first.
-fn Crosswalk.explain_held(self, given: [Link]) -> List<Refusal> {
-  claim every link: Link {
-    (any refusal in result { refusal.link == link }) == (@is_held(link) and given.has(link))
-  }
-
-  claim @are_current_refusals(result)
-
-  @held.among(given).map(link => @refusal(link) else panic("a held link is blocked"))
+  @report_since(proof_only(before), lost, released + were_not_accepted, were_not_held, copies)
 }
 
 // Returns the held links that get in once all the withdrawals have gone.
@@ -308,36 +293,6 @@ fn copy_rows_and_add(edit accepted: Assembly, link: Link, edit copies: RowCopies
   copies.add(link.first, accepted.partition)
   copies.add(link.second, accepted.partition)
   accepted.add(link)
-}
-
-// Whether a report has just what differs between two tables, with each list in its order.
-internal spec fn is_report_of(report: Report, before: Crosswalk, after: Crosswalk) -> Bool {
-  after.alone_accepts(report.gained, before)
-    and before.alone_accepts(report.lost, after)
-    and are_only_in(report.old_rows, before.accepted.partition, after.accepted.partition)
-    and are_only_in(report.new_rows, after.accepted.partition, before.accepted.partition)
-    and after.are_current_refusals(report.newly_held)
-    and every link: Link {
-      (any refusal in report.newly_held { refusal.link == link })
-        == (after.is_held(link) and not before.is_held(link))
-    }
-}
-
-// Whether these are the links that this table accepts and `other` doesn't, in this table's order.
-spec fn Crosswalk.alone_accepts(self, listed: [Link], other: Crosswalk) -> Bool {
-  @accepted.links.is_oldest_first(listed) and every link: Link {
-    listed.has(link) == (@is_accepted(link) and not other.is_accepted(link))
-  }
-}
-
-// Whether each of these says what blocks its link now, and the oldest held link is first.
-spec fn Crosswalk.are_current_refusals(self, listed: [Refusal]) -> Bool {
-  opaque
-
-  every later, refusal in listed {
-    refusal.explains(refusal.link, @accepted)
-      and every earlier in 0..later { @held.is_older(listed[earlier].link, refusal.link) }
-  }
 }
 
 proof fn no_link_is_in_both_lists(table: Crosswalk) {
