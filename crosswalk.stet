@@ -9,7 +9,12 @@ pub module
 must only panic explicitly
 must terminate
 
-part ranks, releases, rename_rules, renames, report_rules, reports, revisions
+// This file has the calls that assert or withdraw one link, and those that read the table. These
+// parts have the other calls, and the code that they share.
+part releases, renames, reports, revisions
+
+// These have the words that the claims use, and the lemmas that prove them.
+part proved_lemmas, rename_rules, report_rules, revision_rules, table_rules
 
 import ./assembly { Assembly, fewer_links_join_less, only_links_give_company, only_splits }
 import ./counters { next_number }
@@ -334,88 +339,4 @@ internal fn Crosswalk.names(self, identifier: Identifier) -> Bool {
   claim result == any link: Link { @has(link) and link.touches(identifier) }
 
   @accepted.links.names(identifier) or @held.names(identifier)
-}
-
-// Whether `one` comes before `other` in the accepted links followed by the held ones.
-internal spec fn Crosswalk.is_ahead(self, one: Link, other: Link) -> Bool {
-  @accepted.links.is_older(one, other)
-    or (@is_accepted(one) and @is_held(other))
-    or @held.is_older(one, other)
-}
-
-// Whether each link of this table stands the same way in `whole`, and they're in the same order.
-internal spec fn Crosswalk.is_part_of(self, whole: Crosswalk) -> Bool {
-  keeps_order(@accepted.links, whole.accepted.links)
-    and keeps_order(@held, whole.held)
-    and every link: Link {
-      (whole.is_accepted(link) or not @is_accepted(link))
-        and (whole.is_held(link) or not @is_held(link))
-    }
-}
-
-internal proof fn the_same_links_block(table: Crosswalk, other: Crosswalk, held: Link) {
-  require table.is_held(held)
-  require every link: Link { other.is_accepted(link) == table.is_accepted(link) }
-  claim other.accepted.partition.would_clash(held.first, held.second)
-  claim not other.is_accepted(held) and not held.has_empty_value()
-
-  rows_follow_links(table, other)
-}
-
-// Part of a table is still part of it once it holds the next of that table's held links.
-internal proof fn holding_the_next_link(
-  fewer: Crosswalk,
-  grown: Crosswalk,
-  whole: Crosswalk,
-  link: Link,
-) {
-  require fewer.is_part_of(whole), whole.is_held(link), identical(grown.accepted, fewer.accepted)
-  require keeps_order(fewer.held, grown.held), grown.held.is_newest(link)
-  require every other: Link {
-    grown.is_held(other) == (other == link or fewer.is_held(other))
-  }
-
-  require every other: Link {
-    if fewer.is_held(other) { whole.is_ahead(other, link) }
-  }
-
-  claim grown.is_part_of(whole)
-
-  no_link_is_in_both_lists(whole)
-}
-
-internal proof fn rows_follow_links(fewer: Crosswalk, more: Crosswalk) {
-  require every link: Link {
-    if fewer.is_accepted(link) { more.is_accepted(link) }
-  }
-
-  claim every one: Identifier, other: Identifier {
-    if fewer.share_a_row(one, other) { more.share_a_row(one, other) }
-  }
-
-  fewer_links_join_less(fewer.accepted, more.accepted)
-}
-
-internal proof fn an_unnamed_identifier_is_alone(table: Crosswalk, identifier: Identifier) {
-  require every link: Link { not (table.is_accepted(link) and link.touches(identifier)) }
-  claim every other: Identifier {
-    table.share_a_row(identifier, other) == (other == identifier)
-  }
-
-  only_links_give_company(table.accepted, identifier)
-}
-
-// Says what `rows` lists in the words that a report's claims use.
-internal proof fn rows_are_the_whole_rows(table: Crosswalk, row: Row) {
-  claim table.rows().has(row) == row.is_in(table.accepted.partition)
-
-  if row.is_in(table.accepted.partition) {
-    prove row.identifiers[0] != row.identifiers[1]
-      and table.share_a_row(row.identifiers[0], row.identifiers[1])
-    prove every listed in table.rows() {
-      if listed.identifiers.has(row.identifiers[0]) { listed == row }
-    } by {
-      same_members_same_row(listed, row)
-    }
-  }
 }

@@ -294,7 +294,3 @@ fn copy_rows_and_add(edit accepted: Assembly, link: Link, edit copies: RowCopies
   copies.add(link.second, accepted.partition)
   accepted.add(link)
 }
-
-proof fn no_link_is_in_both_lists(table: Crosswalk) {
-  claim every link: Link { not (table.is_accepted(link) and table.is_held(link)) }
-}

@@ -1,5 +1,6 @@
-// What a revision should do, for its claims. It puts the links in one order of rank, which then
-// decides both which of them are accepted and how they're listed. None of this is built.
+// What a revision should do, for its claims, and why it does. It puts the links in one order of
+// rank, which then decides both which of them are accepted and how they're listed. Withdrawing a
+// link is a revision too. None of this is built.
 
 part of crosswalk
 
