@@ -3,6 +3,8 @@
 // Any number of sources may link one pair of identifiers. The oldest of those links leads the pair,
 // and stands for the rest wherever it only matters what's connected.
 
+part link_order_rules, link_rename_rules
+
 import ./counters { next_number }
 import ./links { Identifier, Link }
 import ./serials { Serial, Serials }
@@ -335,92 +337,6 @@ pub spec fn LinkSet.ends(self) -> [Identifier] {
   }
 
   @by_end.keys()
-}
-
-// Whether both links are here, and `one` was added before `other`.
-pub spec fn LinkSet.is_older(self, one: Link, other: Link) -> Bool {
-  @serials.get(one) is some(earlier) and @serials.get(other) is some(later) and earlier < later
-}
-
-pub spec fn LinkSet.is_newest(self, link: Link) -> Bool {
-  every other: Link {
-    if @has(other) and other != link { @is_older(other, link) }
-  }
-}
-
-pub spec fn LinkSet.is_oldest_first(self, links: [Link]) -> Bool {
-  every later in 0..links.size {
-    every earlier in 0..later { @is_older(links[earlier], links[later]) }
-  }
-}
-
-// Whether these are the newest links here, oldest first.
-pub spec fn LinkSet.ends_with(self, links: [Link]) -> Bool {
-  @is_oldest_first(links) and every link in links {
-    every other: Link {
-      if @has(other) and not links.has(other) { @is_older(other, link) }
-    }
-  }
-}
-
-pub proof fn adding_extends_the_end(before: LinkSet, after: LinkSet, newest: [Link], link: Link) {
-  require before.ends_with(newest), keeps_order(before, after), after.is_newest(link)
-  require not before.has(link), every other in newest { before.has(other) }
-  require every other: Link { after.has(other) == (other == link or before.has(other)) }
-  claim after.ends_with(newest + [link])
-}
-
-pub proof fn missing_links_keep_their_order(set: LinkSet, other: LinkSet, links: List<Link>) {
-  require set.is_oldest_first(links)
-  claim set.is_oldest_first(other.missing(links))
-}
-
-// Whether the links that are in both sets are in the same order in each.
-pub spec fn keeps_order(before: LinkSet, after: LinkSet) -> Bool {
-  every one: Link, other: Link {
-    if before.is_older(one, other) and after.has(one) and after.has(other) {
-      after.is_older(one, other)
-    }
-  }
-}
-
-// Whether `after` has just the links of `before`, each under its new name.
-pub spec fn are_renamed(before: LinkSet, after: LinkSet, from: Identifier, to: Identifier) -> Bool {
-  every link: Link { after.has(link) == before.has_origin_of(link, from, to) }
-}
-
-// Whether one of the links here is `link` once it's renamed.
-pub spec fn LinkSet.has_origin_of(self, link: Link, from: Identifier, to: Identifier) -> Bool {
-  any origin: Link { @has(origin) and origin.renamed(from, to) == link }
-}
-
-// Whether each link of `after` is as old as the oldest one that was renamed to it.
-pub spec fn keeps_ages(before: LinkSet, after: LinkSet, from: Identifier, to: Identifier) -> Bool {
-  every one: Link, link: Link {
-    if before.has(one) and after.has(link) and after.has(one.renamed(from, to)) {
-      after.is_older(one.renamed(from, to), link) or any origin: Link {
-        before.has(origin) and origin.renamed(from, to) == link and not before.is_older(one, origin)
-      }
-    }
-  }
-}
-
-proof fn oldest_serials_keep_ages(
-  before: LinkSet,
-  after: LinkSet,
-  from: Identifier,
-  to: Identifier,
-) {
-  require every link, serial in after.serials {
-    before.by_serial.get(serial) is some(origin) and origin.renamed(from, to) == link
-  }
-
-  require every origin, serial in before.serials {
-    after.serials.get(origin.renamed(from, to)) is some(kept) and kept <= serial
-  }
-
-  claim are_renamed(before, after, from, to)
-  claim keeps_ages(before, after, from, to)
 }
 
 // Whether a link is here, and no older one links the same pair.
