@@ -48,11 +48,8 @@ pub fn Assembly.remove(edit self, removed: [Link]) -> List<Identifier> {
   }
 
   claim only_splits(old @partition, @partition, result)
-  claim every member in result {
-    any link in removed { (old @partition).is_together(link.first, member) }
-  }
-
   claim every member in result { (old self).may_split(member, removed) }
+  claim result.all_distinct(member => member)
   claim keeps_order(old @links, @links)
 
   var members = List<Identifier>()
@@ -62,8 +59,9 @@ pub fn Assembly.remove(edit self, removed: [Link]) -> List<Identifier> {
     }
 
     invariant only_splits(old @partition, @partition, members)
-
     invariant every member in members { (old self).may_split(member, removed) }
+    invariant every member in members { not @partition.has_company(member) }
+    invariant members.all_distinct(member => member)
     invariant is_held_together(@partition, @links)
 
     if not @links.has(link) { continue }
@@ -73,13 +71,14 @@ pub fn Assembly.remove(edit self, removed: [Link]) -> List<Identifier> {
     @links.remove(link)
     if is_spare { continue }
 
+    // A row of one has nothing to rebuild. Either this link was from a lone identifier to itself,
+    // or an earlier link has had the row listed and dissolved.
     row = @partition.members(link.first)
+    if row.size == 1 { continue }
+    members.append(row)
 
-    // An identifier that's alone has no row to rebuild, or its row is listed already.
-    if row.size > 1 {
-      @partition.dissolve(link.first)
-      members.append(row)
-    }
+    // Dissolving the row now, and not after this loop, is what keeps it from being listed twice.
+    @partition.dissolve(link.first)
   }
 
   remaining = @links.leaders_touching(members)

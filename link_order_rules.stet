@@ -1,5 +1,5 @@
-// The words that claims use for the order of a set's links, and their lemmas. None of this is
-// built.
+// The words that claims use for the order of a set's links, and the lemmas about that order. None
+// of this is built.
 
 part of link_set
 

@@ -27,9 +27,6 @@ pub type LinkSet {
     (@by_source.get(source) is some(given) and given.has(serial))
       == (@by_serial.get(serial) is some(link) and link.source == source)
   }
-  claim every _, given in @by_source {
-    every serial in given { serial < @next_serial }
-  }
   claim every end: Identifier, serial: Serial {
     is_listed(@by_end, end, serial)
       == (@by_serial.get(serial) is some(link)

@@ -61,7 +61,7 @@ pub fn Crosswalk.rename(
   merge: Bool = false,
 ) -> Report fails UnknownIdentifier | EmptyNewValue | IdentifierInUse | RenameClash {
   spec before = old self
-  spec rows = before.accepted.partition
+  spec partition = before.accepted.partition
   spec to = Identifier { system: identifier.system, value }
   spec is_named = before.names(identifier)
   spec is_taken = before.names(to) and not merge
@@ -70,7 +70,7 @@ pub fn Crosswalk.rename(
   claim fails
     == (not is_named
       or value == ""
-      or (to != identifier and (is_taken or not rows.is_only_clash(identifier, to))))
+      or (to != identifier and (is_taken or not partition.is_only_clash(identifier, to))))
   claim if fails UnknownIdentifier(unknown) { not is_named and unknown.identifier == identifier }
   claim if fails EmptyNewValue(empty) {
     is_named and value == "" and empty.identifier == identifier
@@ -84,7 +84,7 @@ pub fn Crosswalk.rename(
       and clash.identifier == identifier
       and clash.value == value
       and clash.first != identifier
-      and rows.is_clash(identifier, to, clash.first, clash.second)
+      and partition.is_clash(identifier, to, clash.first, clash.second)
   }
 
   claim if fails or to == identifier { identical(self, before) }
@@ -121,10 +121,18 @@ fn Crosswalk.rename_and_report(edit self, from: Identifier, to: Identifier) -> R
   claim never panics except [next_number]
   claim @is_rename_of(before, from, to)
   claim is_report_of(result, before, self)
+  claim before LinkSet.touching(_, ends) {
+    every end in ends { (old self).share_a_row(from, end) }
+  }
 
   lost = @accepted.links.touching([from])
   were_not_accepted = @accepted.links.missing(lost.map(link => link.renamed(from, to)))
   were_not_held = @held.missing(@held.touching([from]).map(link => link.renamed(from, to)))
+  prove every link: Link {
+    if @is_held(link) and link.touches(from) {
+      were_not_held.has(link.renamed(from, to)) or @is_held(link.renamed(from, to))
+    }
+  }
 
   var copies = RowCopies.new(@accepted.partition)
   copies.add(from, @accepted.partition)
@@ -132,6 +140,22 @@ fn Crosswalk.rename_and_report(edit self, from: Identifier, to: Identifier) -> R
 
   released = @rename_links(from, to)
   proof only_its_links_change(before, self, from, to)
+  prove every link: Link {
+    if before.accepted.links.has_origin_of(link, from, to) {
+      were_not_accepted.has(link) or before.is_accepted(link)
+    }
+  }
+
+  prove every link: Link {
+    if @is_accepted(link) {
+      (were_not_accepted.has(link) or released.has(link)) == not before.is_accepted(link)
+    }
+  }
+
+  prove every link: Link {
+    if @is_held(link) { were_not_held.has(link) == not before.is_held(link) }
+  }
+
   @report_since(proof_only(before), lost, were_not_accepted + released, were_not_held, copies)
 }
 
