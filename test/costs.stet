@@ -3,6 +3,7 @@
 // the two keeps the check from depending on how fast the machine is.
 
 import crosswalk { Crosswalk, Identifier, Link, Report }
+import ./checks { check, check_time, time_of }
 
 const small = 100
 const large = 20_000
@@ -13,8 +14,6 @@ const allowed_slowdown = 10
 
 // Only the fastest round counts, so a busy machine or a map that has to grow doesn't matter.
 const rounds = 7
-
-data TooSlow { name: Text }
 
 fn id(system: Str, value: Int) -> Identifier { Identifier(system, "{value}") }
 
@@ -204,14 +203,9 @@ fn Case.calls_per_round(self, size: Int) -> Int {
 
 fn Case.fastest_round(self, take table: Crosswalk, size: Int) -> Duration {
   calls = @calls_per_round(size)
-  times = List.filled_by(rounds, round => {
-    start = Clock.monotonic()
-    for call in 0..calls {
-      if not @run_once(edit table, round * calls + call) { panic("a wrong answer in {@name}") }
-    }
-
-    Clock.monotonic() - start
-  })
+  times = List.filled_by(rounds, round => time_of(() => {
+    for call in 0..calls { check(@run_once(edit table, round * calls + call), @name) }
+  }))
 
   times.min() else panic("there's at least one round")
 }
@@ -222,7 +216,6 @@ fn main() {
   for case in Case.all {
     in_small = case.fastest_round(copy small_table, small)
     in_large = case.fastest_round(copy large_table, large)
-    Console.print("{case.name}: {in_small} in the small table, and {in_large} in the large")
-    if in_large > in_small * allowed_slowdown { fail TooSlow { name: case.name } }
+    check_time(case.name, in_large, allowed: in_small * allowed_slowdown)
   }
 }

@@ -1,15 +1,10 @@
 // Runs tables of the shapes that are most likely to be slow, checks their answers, and prints how
-// long each took.
+// long each took. Only `dropped_placeholder` has a time that can fail.
 
 import crosswalk { Crosswalk, Identifier, Link }
+import ./checks { check, check_time, print_time, time_of }
 
 const products = 100_000
-
-data WrongAnswer { expected: Text }
-
-fn check(is_right: Bool, expected: Str) {
-  if not is_right { fail WrongAnswer { expected } }
-}
 
 fn link(one: Identifier, other: Identifier) -> Link { Link(one, other, "feed") }
 
@@ -49,19 +44,20 @@ fn dropped_placeholder() {
   feed = List.filled_by(products, n => link(missing, Identifier("shop", "{n + 1}")))
   audit = Link(missing, Identifier("shop", "X"), "audit")
   var table = Crosswalk.new()
-  start = Clock.monotonic()
-  for given in feed + [audit] { _ = table.assert_link(given) }
-  loaded = Clock.monotonic()
-  report = table.reload("feed", [])
-  dropping = Clock.monotonic() - loaded
-  Console.print("  asserting took {(loaded - start).ms()} ms, and dropping {dropping.ms()} ms")
+  asserting = time_of(() => {
+    for given in feed + [audit] { _ = table.assert_link(given) }
+  })
+
+  dropping = time_of(() => {
+    report = table.reload("feed", [])
+    check(report.gained == [audit] and report.lost == feed[..1], "the audit replaces the feed")
+    check(report.old_rows.map(row => "{row}") == ["gtin:NA, shop:1"], "the feed's row goes")
+    check(report.new_rows.map(row => "{row}") == ["gtin:NA, shop:X"], "the audit's row comes")
+    check(report.newly_held.is_empty() and table.held_links().is_empty(), "nothing is held")
+  })
 
   // Retrying after each withdrawal would take thousands of times as long.
-  check(dropping < (loaded - start) * 5, "dropping takes about as long as asserting")
-  check(report.gained == [audit] and report.lost == feed[..1], "the audit replaces the first link")
-  check(report.old_rows.map(row => "{row}") == ["gtin:NA, shop:1"], "the feed's row goes")
-  check(report.new_rows.map(row => "{row}") == ["gtin:NA, shop:X"], "the audit's row comes")
-  check(report.newly_held.is_empty() and table.held_links().is_empty(), "nothing is held")
+  check_time("  dropping", dropping, allowed: asserting * 5)
 }
 
 // A scrape is off by one for every product, and gives way to an audit that it kept out.
@@ -95,10 +91,11 @@ fn renumbered_warehouse() {
     _ = table.assert_link(link(id(0, n), id(1, (n + 1) % products)))
   }
 
-  start = Clock.monotonic()
-  for n in 0..products { _ = table.rename(id(1, n), "{products + n}") }
-  Console.print("  renaming took {(Clock.monotonic() - start).ms()} ms")
+  renaming = time_of(() => {
+    for n in 0..products { _ = table.rename(id(1, n), "{products + n}") }
+  })
 
+  print_time("  renaming", renaming)
   renamed = List.filled_by(products, n => link(id(0, n), id(1, products + n)))
   check(table.accepted_links() == renamed, "the same links are accepted, in the same order")
   check(table.held_links().size == products, "the others still wait")
@@ -142,20 +139,14 @@ fn wide_rows() {
   check(outcome is :held(refusal) and refusal.clashes.size == systems, "every system clashes")
 }
 
-fn timed<E>(name: Str, run: fn() fails E) fails E {
-  start = Clock.monotonic()
-  run()
-  Console.print("{name}: {(Clock.monotonic() - start).ms()} ms")
-}
-
 fn main() {
-  timed("catalog", catalog)
-  timed("placeholder", placeholder)
-  timed("dropped placeholder", dropped_placeholder)
-  timed("sloppy scrape", sloppy_scrape)
-  timed("halved row", halved_row)
-  timed("renumbered warehouse", renumbered_warehouse)
-  timed("merged queues", merged_queues)
-  timed("many sources", many_sources)
-  timed("wide rows", wide_rows)
+  print_time("catalog", time_of(catalog))
+  print_time("placeholder", time_of(placeholder))
+  print_time("dropped placeholder", time_of(dropped_placeholder))
+  print_time("sloppy scrape", time_of(sloppy_scrape))
+  print_time("halved row", time_of(halved_row))
+  print_time("renumbered warehouse", time_of(renumbered_warehouse))
+  print_time("merged queues", time_of(merged_queues))
+  print_time("many sources", time_of(many_sources))
+  print_time("wide rows", time_of(wide_rows))
 }

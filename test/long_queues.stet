@@ -2,26 +2,10 @@
 // would take hundreds of times as long as asserting the links, however fast the machine is.
 
 import crosswalk { Crosswalk, Identifier, Link }
-
-data WrongAnswer { expected: Text }
-
-fn check(is_right: Bool, expected: Str) {
-  if not is_right { fail WrongAnswer { expected } }
-}
+import ./checks { WrongAnswer, check, check_time, time_of }
 
 fn shop(value: Str) -> Identifier { Identifier("shop", value) }
 fn gtin(value: Str) -> Identifier { Identifier("gtin", value) }
-
-fn time_of<E>(run: fn() fails E) -> Duration fails E {
-  start = Clock.monotonic()
-  run()
-  Clock.monotonic() - start
-}
-
-fn check_time(name: Str, took: Duration, allowed: Duration) {
-  Console.print("{name}: {took.ms()} ms, of {allowed.ms()} ms allowed")
-  check(took < allowed, "the calls don't read the queue")
-}
 
 fn merging_into_a_placeholder() {
   var table = Crosswalk.new()
