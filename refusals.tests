@@ -1,7 +1,4 @@
-fn id(text: Str) -> Identifier {
-  (system, value) = text.cut(':')
-  Identifier(system, value else panic("write system:value"))
-}
+import ./tests/helpers { id }
 
 fn assembled(links: [Link]) -> Assembly {
   var assembly = Assembly.new()

@@ -13,7 +13,7 @@ test "serials can be added in any order, and can return once they're removed" (n
   }
 }
 
-test "serials can be removed in any order, between pushes" {
+test "serials can be removed in any order, while others are added" {
   var serials = Serials.new(), expected = List<Serial>()
   for round in 0..6 {
     if round < 3 {

@@ -1,5 +1,5 @@
 import crosswalk { EmptyValue, Identifier, Link, UnknownLink, WrongSource }
-import ./helpers { id, link, table_of }
+import ./helpers { expect_unchanged, id, link, printed_rows, table_of }
 
 test "blank cells don't join two things, or keep a real value out" {
   var table = table_of([])
@@ -12,7 +12,7 @@ test "blank cells don't join two things, or keep a real value out" {
     expect table.reload(blank.source, [blank]) fails EmptyValue { link: blank }
   }
 
-  expect table.accepted_links().is_empty() and table.held_links().is_empty()
+  expect_unchanged(table, [])
   expect table.translate(id("shop:KETTLE"), "supplier") is none
   expect table.assert_link(link("shop:KETTLE", "gtin:G", "audit")) == :accepted
 
@@ -25,6 +25,7 @@ test "a blank cell is reported after a wrong link, and before a reload's limit" 
   given = [link("shop:A", "wh:1"), link("shop:B", "wh:2")]
   blank = link("shop:D", "wh:")
   var table = table_of(given)
+  expect printed_rows(table) == ["shop:A, wh:1", "shop:B, wh:2"]
 
   feed = [given[0], blank, link("shop:C", "wh:")]
   foreign = link("shop:E", "wh:5", "audit")
@@ -39,17 +40,18 @@ test "a blank cell is reported after a wrong link, and before a reload's limit" 
   expect table.revise([given[0]], assertions) fails EmptyValue { link: blank }
   expect table.revise([given[0], unknown], assertions) fails UnknownLink { link: unknown }
 
-  expect table.accepted_links() == given and table.held_links().is_empty()
-  expect table.rows().map(row => "{row}") == ["shop:A, wh:1", "shop:B, wh:2"]
+  expect_unchanged(table, given)
 }
 
 test "a link with an empty value can be looked up, but isn't held even if it clashes" {
   clashing = link("shop:A", "wh:")
-  var table = table_of([link("shop:A", "wh:1")])
+  given = [link("shop:A", "wh:1")]
+  var table = table_of(given)
   expect table.refusal(link("shop:A", "gtin:")) is none
   expect table.refusal(clashing)?.clashes.map(clash => clash.second) == [id("wh:")]
   expect table.translate(id("wh:"), "wh") == id("wh:")
 
   expect table.assert_link(clashing) fails EmptyValue { link: clashing }
   expect table.withdraw(clashing) fails UnknownLink { link: clashing }
+  expect_unchanged(table, given)
 }

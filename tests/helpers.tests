@@ -1,4 +1,4 @@
-// Short ways to write identifiers, links, tables and reports.
+// Short ways to write identifiers, links, tables and reports, and to check that nothing changed.
 
 import crosswalk { Crosswalk, Identifier, Link, Refusal, Report }
 
@@ -14,6 +14,14 @@ pub fn table_of(links: [Link]) -> Crosswalk {
   var table = Crosswalk.new()
   for each_link in links { _ = table.assert_link(each_link) }
   table
+}
+
+// Expects a table to be as it was when `table_of` made it of these links: it has just those, in
+// that order, and the same rows and columns.
+pub fn expect_unchanged(table: Crosswalk, accepted: [Link], held: [Link] = []) {
+  expect table.accepted_links() == accepted and table.held_links() == held
+  original = table_of(accepted + held)
+  expect table.rows() == original.rows() and table.systems() == original.systems()
 }
 
 pub fn printed_rows(table: Crosswalk) -> List<Text> { table.rows().map(row => "{row}") }

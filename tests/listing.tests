@@ -1,9 +1,9 @@
-import ./helpers { id, link, table_of }
+import ./helpers { id, link, printed_rows, table_of }
 
 test "rows and columns are sorted, whatever order the links came in" {
   table = table_of([link("c:2", "a:2"), link("c:1", "b:1"), link("b:1", "a:1")])
   expect table.systems() == ["a", "b", "c"]
-  expect table.rows().map(row => "{row}") == ["a:1, b:1, c:1", "a:2, c:2"]
+  expect printed_rows(table) == ["a:1, b:1, c:1", "a:2, c:2"]
 
   row = table.row(id("c:2"))
   expect row.get("a") == "2" and row.get("b") is none

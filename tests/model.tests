@@ -159,10 +159,21 @@ const value_count = 3
 
 fn identifier(system: Int, value: Int) -> Identifier { Identifier("s{system}", "{value}") }
 
-// A few of the highest numbers stand for blank cells.
+// Of the 256 numbers that can be drawn, this many of the highest stand for an empty value. They're
+// rarer at a link's ends, since one blank among a revision's many ends makes it fail.
+const blank_ends = 5
+const blank_new_values = 15
+
+fn stands_for_blank(number: u8, blanks: Int) -> Bool { Int(number) >= 256 - blanks }
+
 fn numbered(number: u8) -> Identifier {
-  if number > 250 { return Identifier("s{Int(number) % system_count}", "") }
-  identifier(Int(number) % system_count, Int(number) / system_count % value_count)
+  system = Int(number) % system_count
+  if stands_for_blank(number, blank_ends) { return Identifier("s{system}", "") }
+  identifier(system, Int(number) / system_count % value_count)
+}
+
+fn new_value(number: u8) -> Text {
+  if stands_for_blank(number, blank_new_values) { "" } else { "{Int(number) % value_count}" }
 }
 
 type Source = feed | audit | invoice | catalog
@@ -319,7 +330,7 @@ fn run(steps: [Step]) {
       }
       :rename(number, value, merge) => {
         from = numbered(number)
-        to = Identifier(from.system, if value > 240 { "" } else { "{Int(value) % value_count}" })
+        to = Identifier(from.system, new_value(value))
         run_rename(edit table, edit model, from, to, merge)
       }
     }

@@ -1,5 +1,5 @@
 import crosswalk { TooManyWithdrawals, WrongSource }
-import ./helpers { Summary, link, printed_rows, summary, table_of }
+import ./helpers { Summary, expect_unchanged, link, printed_rows, summary, table_of }
 
 test "a reload swaps two bins, and the link that stays keeps its age" {
   given = [link("shop:A", "wh:1"), link("shop:B", "wh:2"), link("shop:C", "wh:3")]
@@ -47,7 +47,7 @@ test "a reload that's over its limit or has another source's link changes nothin
   var table = table_of(given)
   expect table.reload("feed", [given[1]], limit: 1) fails TooManyWithdrawals { count: 2, limit: 1 }
   expect table.reload("feed", [audit], limit: 1) fails WrongSource { link: audit, source: "feed" }
-  expect table.accepted_links() == given[..2] and table.held_links() == given[2..]
+  expect_unchanged(table, given[..2], held: given[2..])
 
   expect summary(table.reload("feed", [given[1]], limit: 2))
     == Summary { lost: [given[0]], old_rows: ["shop:A, wh:1"] }

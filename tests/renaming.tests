@@ -1,5 +1,7 @@
 import crosswalk { EmptyNewValue, IdentifierInUse, RenameClash, UnknownIdentifier }
-import ./helpers { Summary, clashing_pairs, id, link, summary, table_of }
+import ./helpers {
+  Summary, clashing_pairs, expect_unchanged, id, link, printed_rows, summary, table_of,
+}
 
 test "a bin is renumbered" {
   given = [link("shop:A", "wh:1"), link("shop:B", "wh:2"), link("gtin:G", "wh:1", "audit")]
@@ -56,7 +58,7 @@ test "a rename reaches every source and both ends, in one system" {
   expect table.accepted_links()
     == [link("shop:1", "wh:9"), link("shop:1", "wh:9", "audit"), link("wh:9", "wh:9", "till")]
   expect table.held_links() == [link("wh:5", "wh:9", "till")]
-  expect table.rows().map(row => "{row}") == ["shop:1, wh:9"]
+  expect printed_rows(table) == ["shop:1, wh:9"]
 }
 
 test "nothing is remembered of a rename" {
@@ -72,6 +74,7 @@ test "nothing is remembered of a rename" {
 test "with nothing to rename, the table stays as it was" {
   given = [link("shop:A", "wh:1")]
   var table = table_of(given)
+  expect printed_rows(table) == ["shop:A, wh:1"]
   match each("8", "7", "1") {
     "1" => expect summary(table.rename(id("wh:1"), "1")) == Summary {}
     value => expect table.rename(id("wh:7"), value) fails UnknownIdentifier {
@@ -79,8 +82,7 @@ test "with nothing to rename, the table stays as it was" {
     }
   }
 
-  expect table.accepted_links() == given and table.held_links().is_empty()
-  expect table.rows().map(row => "{row}") == ["shop:A, wh:1"]
+  expect_unchanged(table, given)
 }
 
 test "a mistyped rename doesn't join two things" {
@@ -88,7 +90,7 @@ test "a mistyped rename doesn't join two things" {
   var table = table_of(given)
   expect table.rename(id("wh:1"), "2") fails IdentifierInUse { identifier: id("wh:2") }
   expect table.translate(id("shop:KETTLE"), "supplier") is none
-  expect table.accepted_links() == given
+  expect_unchanged(table, given)
 
   expect summary(table.rename(id("wh:1"), "2", merge: true)) == Summary {
     gained: [link("shop:KETTLE", "wh:2")],
@@ -104,12 +106,12 @@ test "a held link puts a value in use, in its own system, until it's withdrawn" 
   var table = table_of([accepted, held])
   expect table.rename(id("wh:1"), "2") fails IdentifierInUse { identifier: id("wh:2") }
   expect table.rename(id("wh:2"), "1") fails IdentifierInUse { identifier: id("wh:1") }
-  expect table.accepted_links() == [accepted] and table.held_links() == [held]
+  expect_unchanged(table, [accepted], held: [held])
 
   _ = table.rename(id("wh:1"), "A")
   _ = table.withdraw(held)
   _ = table.rename(id("wh:A"), "2")
-  expect table.rows().map(row => "{row}") == ["shop:A, wh:2"]
+  expect printed_rows(table) == ["shop:A, wh:2"]
 }
 
 test "a rename gives the first failure that applies" {
@@ -130,7 +132,7 @@ test "a rename gives the first failure that applies" {
 
   expect table.rename(id("wh:1"), "", merge) fails EmptyNewValue { identifier: id("wh:1") }
   expect summary(table.rename(id("wh:1"), "1", merge)) == Summary {}
-  expect table.accepted_links() == given and table.held_links().is_empty()
+  expect_unchanged(table, given)
   expect summary(table.rename(id("wh:1"), "9", merge)) == Summary {
     gained: [link("shop:A", "wh:9")],
     lost: [given[0]],
@@ -148,6 +150,7 @@ test "a merge fails if the two rows would clash" {
   ]
 
   var table = table_of(given)
+  expect printed_rows(table) == ["maker:M, shop:B, wh:2", "maker:N, shop:A, wh:1"]
   expect table.rename(id("wh:1"), "2", merge: true) fails RenameClash {
     identifier: id("wh:1"),
     value: "2",
@@ -155,8 +158,7 @@ test "a merge fails if the two rows would clash" {
     second: id("maker:M"),
   }
 
-  expect table.accepted_links() == given and table.held_links().is_empty()
-  expect table.rows().map(row => "{row}") == ["maker:M, shop:B, wh:2", "maker:N, shop:A, wh:1"]
+  expect_unchanged(table, given)
 }
 
 test "a merge joins two rows, and lets in the links between them" {

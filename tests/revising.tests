@@ -1,5 +1,5 @@
 import crosswalk { UnknownLink }
-import ./helpers { Summary, link, summary, table_of }
+import ./helpers { Summary, expect_unchanged, link, summary, table_of }
 
 test "no held link is retried between a revision's withdrawals" {
   first = link("shop:A", "wh:1")
@@ -36,7 +36,7 @@ test "a revision names the first link that it can't withdraw, and changes nothin
     [given[0], audit, link("shop:Z", "wh:9")],
     [link("shop:C", "wh:4")],
   ) fails UnknownLink { link: audit }
-  expect table.accepted_links() == given[..2] and table.held_links() == given[2..]
+  expect_unchanged(table, given[..2], held: given[2..])
 }
 
 test "a link in both lists goes to the back, and isn't reported if it stands as it did" {

@@ -1,5 +1,5 @@
 import crosswalk { UnknownLink }
-import ./helpers { id, link, printed_rows, table_of }
+import ./helpers { expect_unchanged, id, link, printed_rows, table_of }
 
 test "withdrawing a link splits its row" {
   middle = link("b:1", "c:1")
@@ -65,8 +65,10 @@ test "a held link that's withdrawn isn't retried, and starts again at the back" 
 }
 
 test "one source can't withdraw another's link" {
-  var table = table_of([link("a:1", "b:1", "feed")])
+  given = [link("a:1", "b:1", "feed")]
+  var table = table_of(given)
   expect table.withdraw(link("a:1", "b:1", "audit")) fails UnknownLink { .. }
+  expect_unchanged(table, given)
   expect table.translate(id("a:1"), "b") == id("b:1")
 }
 
